@@ -41,7 +41,7 @@ pub fn Table.item_at(self, category: Size, place: Size) -> Item {
 // True if no two items share a place, and no place is empty.
 fn is_ranking(places: [Size], runners: Size) -> Bool {
   places.size == runners
-    and (places.all(place => place < runners))
+    and places.all(place => place < runners)
     and (every i in 0..runners {
       every j in 0..runners { i == j or places[i] != places[j] }
     })
@@ -51,7 +51,7 @@ fn is_ranking(places: [Size], runners: Size) -> Bool {
 // True if a race of this shape could have ended this way.
 pub fn Shape.allows(self, table: Table) -> Bool {
   table.places.size == @categories
-    and (table.places.all(places => is_ranking(places, @runners)))
+    and table.places.all(places => is_ranking(places, @runners))
     and (every place in 0..@runners { table.places[places_category][place] == place })
 }
 

@@ -1,0 +1,55 @@
+import ./model { AnyClue, all_tables, ann, blue, bob, cara, clue, fitting, green, lead, red, small }
+
+test "a chain of clues gives the whole table" {
+  clues = [
+    clue(ann, :somewhere_ahead, bob),
+    clue(bob, :somewhere_ahead, cara),
+    clue(red, :immediately_ahead, blue),
+    clue(ann, :different, red),
+  ]
+  expect solve(small, clues).table() == Table { places: [[0, 1, 2], [0, 1, 2], [1, 2, 0]] }
+  expect not solve(small, clues[..3]).is_finished()
+}
+
+test "immediately ahead fixes a place that somewhere ahead leaves open" {
+  last = clue(bob, :same, place_item(2))
+  expect solve(small, [last, clue(ann, :immediately_ahead, bob)]).grid.ticked(ann, places_category)
+    == place_item(1)
+  expect solve(small, [last, clue(ann, :somewhere_ahead, bob)]).grid.ticked(ann, places_category)
+    is none
+}
+
+test "a tick carries marks across" {
+  solver = solve(small, [clue(ann, :same, red), clue(red, :different, place_item(0))])
+  expect solver.deductions.last()?.reason == :carried(red)
+  expect solver.grid.box(ann, place_item(0)) == :cross
+}
+
+test "two items with no place in common are different runners" {
+  shape = Shape { runners: 4, categories: 3 }
+  solver = solve(shape, [
+    clue(ann, :somewhere_ahead, bob),
+    clue(bob, :somewhere_ahead, cara),
+    clue(red, :somewhere_ahead, blue),
+    clue(blue, :somewhere_ahead, green),
+  ])
+  mark = Mark { subject: ann, other: green, is_tick: false }
+  expect solver.deductions.has(Deduction { mark, reason: :nothing_shared(places_category) })
+}
+
+test "every mark is true of every table that fits the clues" (told: List<AnyClue>) {
+  clues = told.map(each => each.clue())
+  tables = fitting(all_tables(small), clues)
+  var solver = Solver.new(Grid.new(small))
+  solver.run(clues) catch _ {
+    expect tables.is_empty()
+    return
+  }
+
+  for deduction in solver.deductions {
+    mark = deduction.mark
+    expect tables.all(table => (lead(table, mark.subject, mark.other) == 0) == mark.is_tick)
+  }
+
+  if solver.table() is some(table) { expect tables == [table] }
+}
