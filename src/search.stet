@@ -1,13 +1,13 @@
 // Looks for a second table by trial and error, to show that a clue can't be spared.
 import ./grid { Grid, Mark }
-import ./race { Clue, Item, Table, place_item, places_category }
+import ./race { Clue, Item, Shape, Table, place_item, places_category }
 import ./solver { Solver }
 
 // Returns a table other than `answer` that fits the clues. It tries at most `guesses` guesses, so
-// none doesn't show that there's no such table. `start` has marks that follow from the clues.
-pub fn find_rival(start: Grid, clues: [Clue], answer: Table, guesses: Size) -> Table? {
+// none doesn't show that there's no such table.
+pub fn find_rival(shape: Shape, clues: [Clue], answer: Table, guesses: Size) -> Table? {
   var guesses_left = guesses
-  search(start, clues, answer, edit guesses_left)
+  search(Grid.new(shape), clues, answer, edit guesses_left)
 }
 
 fn search(take start: Grid, clues: [Clue], answer: Table, edit guesses_left: Size) -> Table? {

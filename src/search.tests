@@ -5,12 +5,12 @@ test "it finds a second table just when there is one" (told: List<AnyClue>, pick
   answer = tables[Int(pick) % tables.size]
   clues = told.map(each => each.clue()).filter(clue => model.is_true(clue, answer))
   rivals = fitting(tables, clues).filter(table => table != answer)
-  match find_rival(Grid.new(small), clues, answer, 1000) {
+  match find_rival(small, clues, answer, 1000) {
     some(rival) => { expect rivals.has(rival) }
     none => { expect rivals.is_empty() }
   }
 }
 
 test "it gives up when it runs out of guesses" {
-  expect find_rival(Grid.new(small), [], all_tables(small)[0], 1) is none
+  expect find_rival(small, [], all_tables(small)[0], 1) is none
 }
