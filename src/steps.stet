@@ -108,7 +108,7 @@ fn can_find(shape: Shape, clue: Clue?, facts: [Finding], finding: Finding) -> Bo
   }
 }
 
-pub fn is_stated(facts: [Finding], item: Item, other: Item, is_tick: Bool) -> Bool {
+fn is_stated(facts: [Finding], item: Item, other: Item, is_tick: Bool) -> Bool {
   claim every table: Table {
     if result and (every fact in facts { is_true_of(table, fact) }) {
       one_runner(table, item, other) == is_tick
@@ -118,7 +118,7 @@ pub fn is_stated(facts: [Finding], item: Item, other: Item, is_tick: Bool) -> Bo
   facts.any(fact => fact.is_tick == is_tick and fact.covers(item, other))
 }
 
-fn Finding.covers(self, item: Item, other: Item) -> Bool {
+pub fn Finding.covers(self, item: Item, other: Item) -> Bool {
   (@subject == item and @others.has(other)) or (@subject == other and @others.has(item))
 }
 

@@ -1,0 +1,128 @@
+// A puzzle that's fit to print. The maker and the solver only propose one, and `check` decides.
+import ./key
+import ./maker { Draft }
+import ./race { Clue, Item, Shape, Table, place_item }
+import ./solver
+import ./steps { Step, is_sound, is_true_of }
+
+pub type Puzzle {
+  pub readonly shape: Shape,
+  pub readonly answer: Table,
+  pub readonly clues: List<Clue>,
+  pub readonly steps: List<Step>,
+  rivals: List<Table>,
+}
+  // The answer fits all the clues, and no other table does.
+  claim solves(@shape, @answer, @clues)
+  claim every table: Table {
+    if solves(@shape, table, @clues) { table == @answer }
+  }
+
+  // Without any one clue, another table fits.
+  claim @rivals.size == @clues.size
+  claim every at in 0..@clues.size {
+    @rivals[at] != @answer and solves_all_but(@shape, @rivals[at], @clues, at)
+  }
+
+  // Each step rests only on the clues and earlier steps, and the steps give every entry its place.
+  claim every at in 0..@steps.size { is_sound(@shape, @clues, @steps[..at], @steps[at]) }
+  claim places_everyone(@shape, @answer, @steps)
+
+pub type Flaw = wrong_answer | unneeded_clue | unsound_step | unfinished_key
+
+pub fn make(shape: Shape, seed: u64) -> Puzzle {
+  draft = maker.draft(shape, seed)
+  steps = key.explain(shape, draft.clues, solver.solve(shape, draft.clues).deductions)
+  check(shape, draft, steps) catch flaw { panic("the maker's puzzle has a flaw: {flaw}") }
+}
+
+fn check(shape: Shape, draft: Draft, steps: [Step]) -> Puzzle {
+  Draft { answer, clues, rivals } = draft
+  if not solves(shape, answer, clues) { fail Flaw.wrong_answer }
+  if not needs_every_clue(shape, answer, clues, rivals) { fail Flaw.unneeded_clue }
+  if not all_follow(shape, clues, steps) { fail Flaw.unsound_step }
+  if not places_everyone(shape, answer, steps) { fail Flaw.unfinished_key }
+
+  // So the key is itself the reason why no other table fits.
+  prove every table: Table {
+    if solves(shape, table, clues) { table == answer }
+  } by {
+    key_is_true(shape, table, clues, steps, steps.size)
+    key_leaves_one_table(shape, table, answer, steps)
+  }
+
+  Puzzle { shape, answer, clues, steps, rivals }
+}
+
+fn solves(shape: Shape, table: Table, clues: [Clue]) -> Bool {
+  shape.allows(table) and clues.all(clue => shape.has_items_of(clue) and table.fits(clue))
+}
+
+fn solves_all_but(shape: Shape, table: Table, clues: [Clue], removed: Size) -> Bool {
+  shape.allows(table) and every at in 0..clues.size {
+    at == removed or (shape.has_items_of(clues[at]) and table.fits(clues[at]))
+  }
+}
+
+fn needs_every_clue(shape: Shape, answer: Table, clues: [Clue], rivals: [Table]) -> Bool {
+  rivals.size == clues.size and every at in 0..clues.size {
+    rivals[at] != answer and solves_all_but(shape, rivals[at], clues, at)
+  }
+}
+
+fn all_follow(shape: Shape, clues: [Clue], steps: [Step]) -> Bool {
+  claim if result {
+    every at in 0..steps.size { is_sound(shape, clues, steps[..at], steps[at]) }
+  }
+
+  for at, step in steps {
+    invariant every done in 0..at { is_sound(shape, clues, steps[..done], steps[done]) }
+
+    if not step.follows(shape, clues, steps[..at]) { return false }
+  }
+
+  true
+}
+
+// True if, for each entry, some step ticks the place that it has in the answer.
+fn places_everyone(shape: Shape, answer: Table, steps: [Step]) -> Bool {
+  shape.allows(answer) and every category in 1..shape.categories {
+    every index in 0..shape.runners { is_placed(answer, steps, Item { category, index }) }
+  }
+}
+
+fn is_placed(answer: Table, steps: [Step], item: Item) -> Bool {
+  steps.any(
+    step => step.finding.is_tick and step.finding.covers(item, place_item(answer.place(item)))
+  )
+}
+
+// The first `count` steps of a sound key are true of any table that fits the clues.
+proof fn key_is_true(shape: Shape, table: Table, clues: [Clue], steps: [Step], count: Int) {
+  require solves(shape, table, clues) and 0 <= count <= steps.size
+  require every at in 0..steps.size { is_sound(shape, clues, steps[..at], steps[at]) }
+  claim every at in 0..count { is_true_of(table, steps[at].finding) }
+
+  if count > 0 {
+    key_is_true(shape, table, clues, steps, count - 1)
+    prove is_sound(shape, clues, steps[..count - 1], steps[count - 1])
+    prove every ground in steps[count - 1].grounds { is_true_of(table, ground.finding) }
+    prove is_true_of(table, steps[count - 1].finding)
+  }
+}
+
+proof fn key_leaves_one_table(shape: Shape, table: Table, answer: Table, steps: [Step]) {
+  require shape.allows(table) and places_everyone(shape, answer, steps)
+  require every at in 0..steps.size { is_true_of(table, steps[at].finding) }
+  claim table == answer
+
+  prove every category in 0..shape.categories {
+    table.places[category] == answer.places[category]
+  } by {
+    prove every index in 0..shape.runners {
+      table.places[category][index] == answer.places[category][index]
+    } by {
+      if category > 0 { prove is_placed(answer, steps, Item { category, index }) }
+    }
+  }
+}
