@@ -1,0 +1,174 @@
+// Reads the editor's categories, one on each line, as in "Hometown (from *): Bath, Leeds, York".
+import unicode
+import ./race { Item, Shape, places_category }
+
+// How a clue points to the runner that an entry belongs to.
+pub type Style =
+  | name                               // Ann
+  | phrase(before: Text, after: Text)  // the runner in the red shirt
+  | place                              // whoever finished 3rd
+
+pub data Category { heading: Text, style: Style, entries: List<Text> }
+
+// The finishing places, and then the editor's categories.
+pub type Categories { pub readonly all: List<Category> }
+
+pub data Problem { line: Int?, message: Text }
+
+Problem is Shown {
+  fn text(self) -> Text {
+    if @line is some(line) { "line {line}: {@message}" } else { @message }
+  }
+}
+
+pub fn Categories.shape(self) -> Shape {
+  Shape { runners: @all[places_category].entries.size, categories: @all.size }
+}
+
+pub fn Categories.entry(self, item: Item) -> Str { @all[item.category].entries[item.index] }
+
+// Names the runner that an entry belongs to.
+pub fn Style.runner(self, entry: Str) -> Text {
+  match self {
+    :name => entry
+    :phrase(before, after) => "the runner {before}{entry}{after}"
+    :place => "whoever finished {entry}"
+  }
+}
+
+pub fn parse(text: Str) -> Categories {
+  var all = List<Category>(), headings = Set<Text>(), runners = Set<Text>()
+  for at, raw in text.trim_prefix("\u{feff}").lines() {
+    line = unicode.words(raw).join(" ")
+    if line.is_empty() or line.starts_with("#") { continue }
+
+    category = parse_line(line, is_first: all.is_empty()) catch Mistake { message } {
+      fail Problem { line: at + 1, message }
+    }
+
+    if all.is_empty() { all.push(places(category.entries.size)) }
+    check_fits(
+      category,
+      all[places_category].entries.size,
+      edit headings,
+      edit runners,
+    ) catch Mistake { message } {
+      fail Problem { line: at + 1, message }
+    }
+
+    all.push(category)
+  }
+
+  if all.is_empty() {
+    fail Problem { line: none, message: "there are no categories" }
+  }
+
+  Categories { all }
+}
+
+data Mistake { message: Text }
+
+fn refuse(take message: Text) -> never { fail Mistake { message } }
+
+// False for what a terminal or an SVG file can't hold.
+pub fn is_printable(text: Str) -> Bool {
+  not text.chars.any(c => c.is_unsafe_to_print() or c is '\u{fffe}' | '\u{ffff}')
+}
+
+fn parse_line(line: Str, is_first: Bool) -> Category {
+  if not is_printable(line) { refuse("there's a character that can't be printed") }
+  (label, some(list)) = line.cut(':')
+    else refuse("expected a heading, a colon and a list, as in \"Runners: Ann, Bob, Cara\"")
+
+  (heading, phrase) = split_label(label.trim())
+  if heading.is_empty() { refuse("the heading is missing") }
+
+  entries: List<Text> = list.split(',').map(entry => copy entry.trim())
+  if entries.has("") { refuse("an entry is blank") }
+  if entries.size < 2 {
+    refuse("a race needs two or more runners, so list two or more entries")
+  }
+
+  style = if phrase is some(given) { parse_phrase(given) } else { guess_style(heading, is_first) }
+  Category { heading, style, entries }
+}
+
+// Splits off a phrase in parentheses. Without a *, as in "Age (years)", they're part of the
+// heading.
+fn split_label(label: Str) -> (Str, Str?) {
+  (heading, rest) = label.cut_last('(')
+  if rest is some(inside) and inside.strip_suffix(")") is some(phrase) and phrase.contains("*") {
+    return (heading.trim(), phrase.trim())
+  }
+
+  (label, none)
+}
+
+fn parse_phrase(phrase: Str) -> Style {
+  if phrase == "*" { return :name }
+  [before, after] = phrase.split('*').list() else refuse("a phrase can only have one *")
+  :phrase(before, after)
+}
+
+fn guess_style(heading: Str, is_first: Bool) -> Style {
+  noun = singular(unicode.lower(heading))
+  match noun.trim_suffix(" color").trim_suffix(" colour") {
+    "runner" | "name" => :name
+    "shirt" | "t-shirt" | "vest" | "singlet" | "jersey" | "color" | "colour" => :phrase("in ", "")
+    "hometown" | "home town" | "town" | "city" | "village" | "country" | "club" =>
+      :phrase("from ", "")
+    else => if is_first { :name } else { :phrase("whose {noun} was ", "") }
+  }
+}
+
+// Only knows regular plurals. For any other heading, the editor can give a phrase.
+fn singular(noun: Str) -> Text {
+  if ["ss", "us", "is"].any(ending => noun.ends_with(ending)) { return noun }
+  if ["ches", "shes", "sses", "xes"].any(ending => noun.ends_with(ending)) {
+    return noun.trim_suffix("es")
+  }
+
+  if ["ries", "ties", "bies"].any(ending => noun.ends_with(ending)) {
+    return "{noun.trim_suffix("ies")}y"
+  }
+
+  noun.trim_suffix("s")
+}
+
+// Checks a category against the earlier ones, and records its heading and how it names runners.
+fn check_fits(category: Category, count: Size, edit headings: Set<Text>, edit runners: Set<Text>) {
+  if category.entries.size != count {
+    refuse("there are {category.entries.size} entries here, but {count} in the first category")
+  }
+
+  heading = unicode.name_key(category.heading)
+  if heading is "place" | "places" { refuse("leave out the places, which every puzzle has") }
+  if not headings.add(heading) {
+    refuse("there's already a category called \"{category.heading}\"")
+  }
+
+  for entry in category.entries {
+    runner = category.style.runner(entry)
+    if not runners.add(unicode.name_key(runner)) {
+      refuse("two entries would both be called \"{runner}\"")
+    }
+  }
+}
+
+fn places(count: Size) -> Category {
+  Category {
+    heading: "Place",
+    style: :place,
+    entries: List.filled_by(count, at => ordinal(at + 1)),
+  }
+}
+
+fn ordinal(number: Int) -> Text {
+  if 11 <= number % 100 <= 13 { return "{number}th" }
+  match number % 10 {
+    1 => "{number}st"
+    2 => "{number}nd"
+    3 => "{number}rd"
+    else => "{number}th"
+  }
+}

@@ -1,0 +1,66 @@
+// What a clue calls the runner that has the first entry of a second category.
+fn runner_under(label: Str) -> Text {
+  category = parse("Runners: Ann, Bob\n{label}: red, blue").all[2]
+  category.style.runner(category.entries[0])
+}
+
+fn problem_in(text: Str) -> Text {
+  _ = parse(text) catch problem { return problem.text() }
+  "none"
+}
+
+test "the places come first, and comments and spare whitespace are ignored" {
+  read =
+    parse("\u{feff}# Spring race\r\n\r\n  Harriers :\tAnn  Lee ,Bob\r\nBest (in *): 9:05, 9:30")
+  expect read.all == [
+    Category { heading: "Place", style: :place, entries: ["1st", "2nd"] },
+    Category { heading: "Harriers", style: :name, entries: ["Ann Lee", "Bob"] },
+    Category { heading: "Best", style: :phrase("in ", ""), entries: ["9:05", "9:30"] },
+  ]
+  expect read.shape() == Shape { runners: 2, categories: 3 }
+}
+
+test "a heading suggests a phrase, and the editor can give another" {
+  expect runner_under("Shirt colors") == "the runner in red"
+  expect runner_under("Cities") == "the runner from red"
+  expect runner_under("Hat color") == "the runner whose hat color was red"
+  expect runner_under("Watches") == "the runner whose watch was red"
+  expect runner_under("Class") == "the runner whose class was red"
+  expect runner_under("Lane (outer)") == "the runner whose lane (outer) was red"
+  expect runner_under("Hats (in the * hat)") == "the runner in the red hat"
+  expect runner_under("Nicknames (*)") == "red"
+  expect parse("Shirts: red, blue").all[1].style == :phrase("in ", "")
+}
+
+test "places are numbered in English" {
+  expect [1, 2, 3, 4, 11, 12, 13, 21, 102, 111].map(number => ordinal(number)).join(" ")
+    == "1st 2nd 3rd 4th 11th 12th 13th 21st 102nd 111th"
+}
+
+test "a mistake is reported with its line" {
+  expect problem_in("# nothing\n") == "there are no categories"
+  expect problem_in("\nAnn, Bob").starts_with("line 2: expected a heading, a colon and a list")
+  expect problem_in("(in *): red, blue") == "line 1: the heading is missing"
+  expect problem_in("Runners: Ann, Bob,") == "line 1: an entry is blank"
+  expect problem_in("Runners: Ann").starts_with("line 1: a race needs two or more runners")
+  expect problem_in("Hats (* *): a, b") == "line 1: a phrase can only have one *"
+  expect problem_in("Runners: A\u{1b}, B") == "line 1: there's a character that can't be printed"
+  expect problem_in("Runners: A, B\nPets: a, b, c")
+    == "line 2: there are 3 entries here, but 2 in the first category"
+  expect problem_in("Runners: A, B\nPlace: 1, 2")
+    == "line 2: leave out the places, which every puzzle has"
+  expect problem_in("Pets: a, b\npets: c, d")
+    == "line 2: there's already a category called \"pets\""
+}
+
+test "no two entries may be described alike" {
+  expect problem_in("Runners: Ann, ANN") == "line 1: two entries would both be called \"ANN\""
+  expect problem_in("Shirts: red, blue\nHats (in *): green, red")
+    == "line 2: two entries would both be called \"the runner in red\""
+  expect problem_in("Shirts: red, blue\nHats (in the * hat): blue, red") == "none"
+}
+
+test "any text is read or refused" (label: Text, list: Text) {
+  read = parse("{label}:{list},x") catch _ { return }
+  expect read.all.all(category => category.entries.size == read.shape().runners)
+}
