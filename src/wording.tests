@@ -1,0 +1,64 @@
+import ./model { ann, blue, bob, cara, red }
+import ./race { Relation, place_item }
+
+const cat = Item { category: 3, index: 0 }
+
+fn names() -> Categories {
+  categories.parse("""
+    Runners: Ann, Bob, Cara, Dev, Eli
+    Shirts: red, blue, green, gold, white
+    Pets (with the *): cat, dog, fish, newt, pony
+    """) catch _ {
+    panic("these are valid")
+  }
+}
+
+fn worded(first: Item, relation: Relation, second: Item) -> Text {
+  clue(names(), Clue { first, relation, second })
+}
+
+fn crosses(subject: Item, others: [Item]) -> Finding { Finding { subject, others, is_tick: false } }
+
+test "each kind of clue has its own words" {
+  expect worded(ann, :somewhere_ahead, red) == "Ann finished somewhere ahead of the runner in red."
+  expect worded(red, :immediately_ahead, ann)
+    == "The runner in red finished immediately ahead of Ann."
+  expect worded(ann, :next_to, bob) == "Ann and Bob finished next to each other."
+  expect worded(red, :same, ann) == "Ann was in red."
+  expect worded(cat, :different, blue) == "The runner with the cat wasn't in blue."
+  expect worded(ann, :different, cat) == "Ann wasn't the runner with the cat."
+  expect worded(ann, :different, place_item(0)) == "Ann didn't finish 1st."
+  expect worded(red, :same, place_item(2)) == "The runner in red finished 3rd."
+}
+
+test "two clues that read the same mean the same" {
+  shape = names().shape()
+  items = shape.items_in(0)[..2] + [ann, bob, red, blue, cat]
+  var meanings = Map<Text, Clue>()
+  for first in items {
+    for second in items {
+      for relation in Relation.all {
+        told = Clue { first, relation, second }
+        seen = meanings.get_or_insert(clue(names(), told), told)
+        is_mirror = seen == Clue { first: second, relation, second: first }
+        expect seen == told or (is_mirror and relation is :same | :different)
+      }
+    }
+  }
+}
+
+test "a step gives its clue, its grounds and its finding" {
+  clues = [model.clue(red, :different, ann), model.clue(red, :somewhere_ahead, bob)]
+  expect step(names(), clues, Step { clue: 0, grounds: [], finding: crosses(red, [ann]) })
+    == "Clue 1 says that Ann wasn't in red."
+
+  late = [place_item(4), place_item(2), place_item(3)]
+  grounds = [Ground { finding: crosses(bob, late), steps: [0, 3, 4] }]
+  finding = crosses(red, [place_item(1), place_item(2)])
+  expect step(names(), clues, Step { clue: 1, grounds, finding })
+    == "The runner in red finished somewhere ahead of Bob (clue 2). "
+      + "Bob finished 1st or 2nd (steps 1, 4 and 5). So the runner in red didn't finish 2nd or 3rd."
+
+  expect statement(names(), crosses(place_item(0), [cara, ann]))
+    == "whoever finished 1st wasn't Ann or Cara"
+}
