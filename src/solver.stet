@@ -90,9 +90,13 @@ fn Solver.tick_last_box(edit self, subject: Item, category: Size) {
 fn Solver.mark_places(edit self, clues: [Clue]) {
   for number, clue in clues {
     if clue.relation is :same | :different { continue }
+    before = @deductions.size
     for subject in [clue.first, clue.second] {
       if not subject.is_place() { @mark_places_of(subject, clue, number) }
     }
+
+    // A reader would tick a row's last box before going on to the next clue, so the key does too.
+    if @deductions.size > before { @tick_last_boxes() }
   }
 }
 
@@ -131,7 +135,7 @@ fn Solver.mark_places_of(edit self, subject: Item, clue: Clue, number: Size) {
 
 fn Solver.carry_marks(edit self) {
   shape = @grid.shape
-  for subject in shape.entries() {
+  for subject in shape.items_in(places_category) + shape.entries() {
     for through in 0..shape.categories {
       via = @grid.ticked(subject, through) else continue
       for category in 0..shape.categories {

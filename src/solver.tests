@@ -38,7 +38,13 @@ test "two items with no place in common are different runners" {
 }
 
 test "every mark is true of every table that fits the clues" (told: List<AnyClue>) {
-  clues = told.map(each => each.clue())
+  // Random clues seldom finish a grid without a head start.
+  start: List<Clue> = [
+    clue(ann, :somewhere_ahead, bob),
+    clue(bob, :somewhere_ahead, cara),
+    clue(red, :immediately_ahead, blue),
+  ]
+  clues = start[..each(0, 3)] + told.map(any_clue => any_clue.clue())
   tables = fitting(all_tables(small), clues)
   var solver = Solver.new(Grid.new(small))
   solver.run(clues) catch _ {
@@ -52,4 +58,22 @@ test "every mark is true of every table that fits the clues" (told: List<AnyClue
   }
 
   if solver.table() is some(table) { expect tables == [table] }
+}
+
+test "a place takes on the marks of the runner who finished there" {
+  solver = solve(small, [clue(ann, :same, place_item(0)), clue(ann, :different, red)])
+  mark = Mark { subject: place_item(0), other: red, is_tick: false }
+  expect solver.deductions.has(Deduction { mark, reason: :carried(ann) })
+}
+
+test "a row's last box is ticked before the next clue is read" {
+  clues = [
+    clue(ann, :different, place_item(0)),
+    clue(bob, :different, place_item(2)),
+    clue(ann, :somewhere_ahead, cara),
+    clue(red, :somewhere_ahead, blue),
+  ]
+  deductions = solve(small, clues).deductions
+  ticked = deductions.find_where(each => each.reason == :only_one_left) else panic("never")
+  expect deductions[ticked + 1].reason == :placed(3)
 }

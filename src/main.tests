@@ -1,0 +1,37 @@
+// These tests run the real main on a simulated machine.
+import server/scenarios { CommandResult, run_command }
+
+const club = "Runners: Ann, Bob, Cara\nShirts: red, blue, green\n"
+const uneven = "Runners: Ann, Bob, Cara\nShirts: red, blue\n"
+
+fn with_tool(scene: fn()) {
+  scenarios.run(main, autostart: false, files: [("club", club), ("uneven", uneven)], scene)
+}
+
+const club_puzzle: [u8] = embed "../test/club-1.txt"
+
+test "it prints the clues, the result and the key" with scenarios {
+  with_tool(() => {
+    expect run_command("club --seed 1") == CommandResult { stdout: club_puzzle.utf8_lossy() }
+    expect run_command("club --seed 1 --title Relay").stdout.starts_with("Relay (puzzle 1)\n")
+  })
+}
+
+test "a fresh puzzle can be made again from its number" with scenarios {
+  with_tool(() => {
+    fresh = run_command("club")
+    seed = fresh.stdout.lines()[0].trim_prefix("Who Won the Race? (puzzle ").trim_suffix(")")
+    expect run_command("club --seed {seed}") == fresh
+  })
+}
+
+test "each mistake has its message and its exit code" with scenarios {
+  with_tool(() => {
+    message = "race: line 2: there are 2 entries here, but 3 in the first category\n"
+    expect run_command("uneven") == CommandResult { exit_code: 1, stderr: message }
+    expect run_command("x")
+      == CommandResult { exit_code: 2, stderr: "race: \"x\": no such file or folder\n" }
+    expect run_command("club --seed -1").exit_code == 2
+    expect run_command("club --title=").stderr.contains("has to be one line of text")
+  })
+}
