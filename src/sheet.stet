@@ -1,0 +1,110 @@
+// A sheet of paper that's filled from the top down, and saved as SVG. Lengths are in CSS pixels.
+import markup
+import unicode
+import unicode/wrapping
+
+pub const margin = 48
+
+// A sheet is A4, and grows if it has to.
+const a4_width = 794
+const a4_height = 1123
+
+pub const ink = "#1b2a41"
+pub const accent = "#b5322a"
+pub const gray = "#59647a"
+pub const rule = "#a9b1bf"
+pub const tint = "#f0f2f6"
+
+pub type Anchor = start | middle | end
+
+pub data Font { size: F64, color: Text = ink, is_bold: Bool = false, anchor: Anchor = :start }
+
+// A generous guess at Helvetica's widths, since the viewer chooses the real font.
+fn ems(c: Char) -> F64 {
+  match c {
+    ' ' | 'i' | 'j' | 'l' | 'f' | 't' | 'I' | '.' | ',' | '\'' => 0.29
+    'r' | '(' | ')' | '-' | '“' | '”' => 0.34
+    'm' | 'w' | 'M' | 'W' | '@' | '%' => 0.95
+    'A'..='Z' | '&' => 0.76
+    '!'..='~' => 0.57
+    else => 0.75 * F64(unicode.char_width(c))
+  }
+}
+
+fn Font.measure(self, text: Str) -> F64 {
+  text.char_list().sum(c => ems(c)) * @size * if @is_bold { 1.1 } else { 1.0 }
+}
+
+pub fn Font.widest(self, texts: [Text]) -> Int {
+  widths = texts.map(text => @measure(text).ceil().to_int() else panic("a width is finite"))
+  widths.max() else 0
+}
+
+pub fn Font.wrap(self, text: Str, width: Int) -> List<Text> {
+  wrapping.at_spaces(text, F64(width), word => @measure(word))
+}
+
+// One line of text, with its baseline at y. It shrinks if it would be wider than `room`.
+pub fn Font.line(self, x: Int, y: Int, text: Str, room: Int) -> Html {
+  size = @size * min(1.0, F64(room) / @measure(text))
+  weight = if @is_bold { "bold" } else { "normal" }
+  """
+    <text x="{x}" y="{y}" font-size="{size.to_fixed(1)}" font-weight="{weight}" fill="{@color}" text-anchor="{@anchor.name}">{text}</text>
+
+    """
+}
+
+pub fn filled(x: Int, y: Int, width: Int, height: Int, color: Str) -> Html {
+  "<rect x=\"{x}\" y=\"{y}\" width=\"{width}\" height=\"{height}\" fill=\"{color}\"/>\n"
+}
+
+pub fn outline(x: Int, y: Int, width: Int, height: Int, color: Str, thickness: F64) -> Html {
+  """
+    <rect x="{x}" y="{y}" width="{width}" height="{height}" fill="none" stroke="{color}" stroke-width="{thickness}"/>
+
+    """
+}
+
+// Names some parts, for whoever restyles the file or takes it apart.
+pub fn group(class: Str, parts: [Html]) -> Html { "<g class=\"{class}\">\n{parts}</g>\n" }
+
+// `width` is the room between the margins, and `y` is where the next thing goes.
+pub type Sheet { title: Text, pub readonly width: Int, pub y: Int, parts: List<Html> = [] }
+
+// Starts a sheet with a checkered flag and a title. It has at least `width` between its margins.
+pub fn Sheet.new(title: Str, subtitle: Str, width: Int) -> Sheet {
+  var sheet = Sheet { title, width: max(width, a4_width - 2 * margin), y: margin + 76 }
+  for row in 0..6 {
+    for column in 0..6 {
+      if (row + column) % 2 == 0 {
+        sheet.add(filled(margin + column * 9, margin + row * 9, 9, 9, ink))
+      }
+    }
+  }
+
+  sheet.add(outline(margin, margin, 54, 54, ink, 1.0))
+  (x, room) = (margin + 70, sheet.width - 70)
+  sheet.add(Font { size: 32.0, is_bold: true }.line(x, margin + 27, title, room))
+  sheet.add(Font { size: 14.0, color: gray }.line(x, margin + 52, subtitle, room))
+  sheet
+}
+
+pub fn Sheet.add(edit self, take part: Html) { @parts.push(part) }
+
+pub fn Sheet.heading(edit self, text: Str) {
+  @add(Font { size: 12.0, color: accent, is_bold: true }.line(margin, @y + 12, text, @width))
+  @add(filled(margin, @y + 18, @width, 1, rule))
+  @y += 28
+}
+
+pub fn Sheet.svg(self) -> Text {
+  width = @width + 2 * margin
+  height = max(@y + margin, a4_height)
+  picture: Html = """
+    <svg xmlns="http://www.w3.org/2000/svg" width="{width}" height="{height}" viewBox="0 0 {width} {height}" font-family="Helvetica, Arial, 'Liberation Sans', sans-serif">
+    <title>{@title}</title>
+    {filled(0, 0, width, height, "white")}{@parts}</svg>
+
+    """
+  picture.text()
+}
