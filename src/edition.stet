@@ -20,10 +20,10 @@ pub fn make(title: Str, names: Categories, seed: u64) -> Edition {
   }
 }
 
-// The finishing table: the headings, and then a row for each place.
+// The finishing table: a row for each place, with an entry of each category.
 pub fn Edition.result_rows(self) -> List<List<Text>> {
   names = @handout.names
-  var rows: List<List<Text>> = [names.all.map(category => category.heading)]
+  var rows = List<List<Text>>()
   for place in 0..names.shape().runners {
     items = List.filled_by(names.all.size, category => @answer.item_at(category, place))
     rows.push(items.map(item => copy names.entry(item)))
@@ -34,12 +34,13 @@ pub fn Edition.result_rows(self) -> List<List<Text>> {
 
 pub fn Edition.text(self) -> Text {
   lists = @handout.names.all[1..].map(each => "{each.heading}: {each.entries.join(", ")}")
+  table = [@handout.names.all.map(category => category.heading)] + @result_rows()
   sections = [
     "{@handout.title} (puzzle {@handout.seed})",
     lists.join("\n"),
     wording.conventions.join("\n"),
     "CLUES\n{numbered(@handout.clues)}",
-    "RESULT\n{unicode.format_table(@result_rows(), []).trim_end()}",
+    "RESULT\n{unicode.format_table(table, []).trim_end()}",
     "KEY\n{wording.key_convention}\n{numbered(@steps)}",
   ]
   sections.join("\n\n") + "\n"

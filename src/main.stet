@@ -3,6 +3,7 @@ import io
 import system
 import ./categories
 import ./edition
+import ./pages
 
 // A seed that's picked for the editor is short enough to print on the page and type again.
 const fresh_seeds = 1_000_000
@@ -10,15 +11,38 @@ const fresh_seeds = 1_000_000
 type Title = Text
   where not it.is_blank() and categories.is_printable(it), "has to be one line of text"
 
-// Invents a race, and prints a logic puzzle about it, its result and its key.
+// Invents a race, and prints a logic puzzle about it, with its result and its key.
 data Options {
-  file: cli.File,  // categories, one on each line, as in "Runners: Ann, Bob, Cara"
-  seed: u64?,  // make puzzle number N, and not a fresh one
+  file: cli.File,                      // a category on each line, as in "Runners: Ann, Bob, Cara"
+  page: cli.File?,                     // save the clues and the marking grid as SVG
+  seed: u64?,                          // make puzzle number N, and not a fresh one
   title: Title = "Who Won the Race?",  // the heading
 }
 
 Options is cli.Cli {
-  file as "CATEGORIES", seed as "--seed N", title as "--title TEXT"
+  file as "CATEGORIES", page as "--page FILE", seed as "--seed N", title as "--title TEXT"
+}
+
+type Failure = bad_categories(Text) | bad_files(Text) | not_written(Text)
+
+fn run(options: Options) {
+  text = io.read_text(options.file.path()) catch e { fail Failure.bad_files("{e}") }
+  names = categories.parse(text) catch problem { fail Failure.bad_categories(problem.text()) }
+  refuse_same(options.page, options.file, "--page would overwrite the categories")
+
+  made = edition.make(options.title, names, options.seed else u64(Random.below(fresh_seeds)))
+  if options.page is some(file) { save(file, pages.puzzle(made.handout)) }
+  io.write_stdout(made.text()) catch e { fail Failure.not_written("{e}") }
+}
+
+fn refuse_same(output: cli.File?, other: cli.File?, message: Str) {
+  (some(first), some(second)) = (output, other) else return
+  is_same = io.is_same_file(first.path(), second.path()) catch e { fail Failure.bad_files("{e}") }
+  if is_same { fail Failure.bad_files(message) }
+}
+
+fn save(file: cli.File, svg: Str) {
+  io.save(file.path(), svg) catch e { fail Failure.not_written("{e}") }
 }
 
 fn report_error(exit_code: u8, message: Str) -> u8 {
@@ -27,10 +51,13 @@ fn report_error(exit_code: u8, message: Str) -> u8 {
 
 fn main() -> u8 {
   options = cli.read<Options>("race") catch e { return cli.report(e) }
-  text = io.read_text(options.file.path()) catch e { return report_error(2, "{e}") }
-  names = categories.parse(text) catch problem { return report_error(1, problem.text()) }
+  run(options) catch failure {
+    return match failure {
+      :bad_categories(message) => report_error(1, message)
+      :bad_files(message) => report_error(2, message)
+      :not_written(message) => report_error(3, message)
+    }
+  }
 
-  made = edition.make(options.title, names, options.seed else u64(Random.below(fresh_seeds)))
-  io.write_stdout(made.text()) catch e { return report_error(3, "{e}") }
   0
 }

@@ -1,5 +1,5 @@
 // These tests run the real main on a simulated machine.
-import server/scenarios { CommandResult, run_command }
+import server/scenarios { CommandResult, read_file, run_command }
 
 const club = "Runners: Ann, Bob, Cara\nShirts: red, blue, green\n"
 const uneven = "Runners: Ann, Bob, Cara\nShirts: red, blue\n"
@@ -33,5 +33,17 @@ test "each mistake has its message and its exit code" with scenarios {
       == CommandResult { exit_code: 2, stderr: "race: \"x\": no such file or folder\n" }
     expect run_command("club --seed -1").exit_code == 2
     expect run_command("club --title=").stderr.contains("has to be one line of text")
+  })
+}
+
+test "it saves the page, but never over the categories" with scenarios {
+  with_tool(() => {
+    expect run_command("club --seed 1 --page page.svg") == run_command("club --seed 1")
+    expect (read_file("page.svg") else "").contains("Ann finished immediately ahead of Bob.")
+
+    message = "race: --page would overwrite the categories\n"
+    expect run_command("club --page ./club") == CommandResult { exit_code: 2, stderr: message }
+    expect read_file("club") == club
+    expect run_command("club --page missing/page.svg").exit_code == 3
   })
 }

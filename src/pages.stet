@@ -1,0 +1,119 @@
+// Lays out the readers' page.
+import markup
+import ./categories { Categories }
+import ./edition { Handout }
+import ./race { places_category }
+import ./sheet { Font, Sheet, accent, filled, gray, group, ink, margin, outline, rule, tint }
+import ./staircase
+import ./wording
+
+const gap = 20
+const paragraph_gap = 4
+const notes_width = 172
+const row_height = 24
+const cell_padding = 10
+const clue_font = Font { size: 13.0 }
+const note_font = Font { size: 11.5, color: gray }
+const cell_font = Font { size: 13.0 }
+
+pub fn puzzle(handout: Handout) -> Text {
+  names = handout.names
+  subtitle = "Puzzle {handout.seed}. Use the clues to work out who finished where."
+  var page = Sheet.new(handout.title, subtitle, max(staircase.width(names), table_width(names)))
+
+  page.heading("CLUES")
+  clues_width = page.width - notes_width - gap
+  notes_end = draw_notes(edit page, margin + clues_width + gap)
+  for at, clue in handout.clues {
+    draw_numbered(edit page, "clue", at + 1, clue_font, clue, margin, clues_width)
+  }
+
+  page.y = max(page.y, notes_end) + gap
+  staircase.draw(edit page, names)
+  page.y += gap
+
+  places = names.all[places_category].entries
+  draw_table(edit page, names, places.map(place => [place] + List.filled(names.all.size - 1, "")))
+  page.svg()
+}
+
+// Draws a panel that says what the clues' words mean, and returns where it ends.
+fn draw_notes(edit page: Sheet, x: Int) -> Int {
+  room = notes_width - 2 * cell_padding
+  var lines = List<Html>(), y = page.y + 4
+  for note in wording.conventions {
+    for line in note_font.wrap(note, room) {
+      y += 15
+      lines.push(note_font.line(x + cell_padding, y, line, room))
+    }
+
+    y += 7
+  }
+
+  page.add(filled(x, page.y, notes_width, y + 4 - page.y, tint))
+  page.add(group("notes", lines))
+  y + 4
+}
+
+fn line_height(font: Font) -> Int { (font.size * 1.3).round().to_int() else panic("it's finite") }
+
+// The room for a number of up to three digits in front of a paragraph.
+fn indent(font: Font) -> Int { font.widest(["000"]) + 6 }
+
+fn draw_numbered(
+  edit page: Sheet,
+  class: Str,
+  number: Int,
+  font: Font,
+  text: Str,
+  x: Int,
+  width: Int,
+) {
+  (left, room) = (x + indent(font), width - indent(font))
+  number_font = Font { ..font, color: accent, is_bold: true, anchor: :end }
+  height = line_height(font)
+  var parts: List<Html> = [number_font.line(left - 8, page.y + height - 4, "{number}", left - x)]
+  for line in font.wrap(text, room) {
+    page.y += height
+    parts.push(font.line(left, page.y - 4, line, room))
+  }
+
+  page.add(group(class, parts))
+  page.y += paragraph_gap
+}
+
+// The least width of each column of the finishing table. It doesn't depend on the answer.
+fn column_widths(names: Categories) -> List<Int> {
+  bold = Font { ..cell_font, is_bold: true }
+  names.all.map(category => bold.widest(category.entries + [category.heading]) + 2 * cell_padding)
+}
+
+fn table_width(names: Categories) -> Int { column_widths(names).sum() }
+
+// Draws the finishing table across the page, with a row for each place.
+fn draw_table(edit page: Sheet, names: Categories, rows: [List<Text>]) {
+  spare = (page.width - table_width(names)) / (names.all.size - 1)
+  var parts: List<Html> = [filled(margin, page.y, page.width, row_height, ink)], x = margin
+  for column, least in column_widths(names) {
+    is_place = column == places_category
+    is_last = column == names.all.size - 1
+    width = if is_last { margin + page.width - x } else if is_place { least } else { least + spare }
+    heading_font = Font { ..cell_font, color: "white", is_bold: true }
+    parts.push(heading_font.line(x + cell_padding, page.y + 17, names.all[column].heading, width))
+    for at, row in rows {
+      y = page.y + (at + 1) * row_height
+      if is_place { parts.push(filled(x, y, width, row_height, tint)) }
+      parts.push(outline(x, y, width, row_height, rule, 0.75))
+      if not row[column].is_empty() {
+        parts.push(cell_font.line(x + cell_padding, y + 17, row[column], width))
+      }
+    }
+
+    x += width
+  }
+
+  height = (rows.size + 1) * row_height
+  parts.push(outline(margin, page.y, page.width, height, ink, 1.5))
+  page.add(group("table", parts))
+  page.y += height
+}

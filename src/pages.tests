@@ -1,0 +1,39 @@
+import ./edition { Edition }
+
+fn made_from(text: Str, seed: u64) -> Edition {
+  names = categories.parse(text) catch _ { panic("these are valid") }
+  edition.make("Race", names, seed)
+}
+
+const club = "Runners: Ann, Bob, Cara\nShirts: red, blue, green\nTowns: Bath, Leeds, York"
+
+// The words in each group of that class. Such a group mustn't hold another.
+fn words_of(svg: Str, class: Str) -> List<Text> {
+  svg.split_text("<g class=\"{class}\">").list()[1..].map(rest => {
+    lines = rest.cut_text("</g>").0.split_text("</text>").list()
+    lines[..lines.size - 1]
+      .map(line => line.cut_last('>').1 else "")
+      .join(" ")
+      .replace("&#39;", "'")
+  })
+}
+
+test "the page has every clue, word for word and in order" (seed: u64) {
+  handout = made_from(club, seed).handout
+  expect words_of(puzzle(handout), "clue")
+    == List.filled_by(handout.clues.size, at => "{at + 1} {handout.clues[at]}")
+}
+
+test "the grid has a block for each pair of categories, and the table is blank" {
+  svg = puzzle(made_from(club, 1).handout)
+  expect svg.count("class=\"block\"") == 6
+  expect words_of(svg, "labels") == [
+    "Ann Bob Cara Runners",
+    "red blue green Shirts",
+    "Bath Leeds York Towns",
+    "1st 2nd 3rd Place",
+    "Bath Leeds York Towns",
+    "red blue green Shirts",
+  ]
+  expect words_of(svg, "table") == ["Place 1st 2nd 3rd Runners Shirts Towns"]
+}
