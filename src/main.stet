@@ -15,23 +15,36 @@ type Title = Text
 data Options {
   file: cli.File,                      // a category on each line, as in "Runners: Ann, Bob, Cara"
   page: cli.File?,                     // save the clues and the marking grid as SVG
+  key: cli.File?,                      // save the result and the deductions as SVG
   seed: u64?,                          // make puzzle number N, and not a fresh one
   title: Title = "Who Won the Race?",  // the heading
 }
 
 Options is cli.Cli {
-  file as "CATEGORIES", page as "--page FILE", seed as "--seed N", title as "--title TEXT"
+  file as "CATEGORIES",
+  page as "--page FILE",
+  key as "--key FILE",
+  seed as "--seed N",
+  title as "--title TEXT"
 }
 
 type Failure = bad_categories(Text) | bad_files(Text) | not_written(Text)
+
+const same_outputs = "--page and --key name the same file"
 
 fn run(options: Options) {
   text = io.read_text(options.file.path()) catch e { fail Failure.bad_files("{e}") }
   names = categories.parse(text) catch problem { fail Failure.bad_categories(problem.text()) }
   refuse_same(options.page, options.file, "--page would overwrite the categories")
+  refuse_same(options.key, options.file, "--key would overwrite the categories")
+  refuse_same(options.key, options.page, same_outputs)
 
   made = edition.make(options.title, names, options.seed else u64(Random.below(fresh_seeds)))
   if options.page is some(file) { save(file, pages.puzzle(made.handout)) }
+
+  // Two names for a new file only turn out to be the same once it exists.
+  refuse_same(options.key, options.page, same_outputs)
+  if options.key is some(file) { save(file, pages.key(made)) }
   io.write_stdout(made.text()) catch e { fail Failure.not_written("{e}") }
 }
 

@@ -47,3 +47,16 @@ test "it saves the page, but never over the categories" with scenarios {
     expect run_command("club --page missing/page.svg").exit_code == 3
   })
 }
+
+test "it saves the key, but never where readers would get it" with scenarios {
+  with_tool(() => {
+    expect run_command("club --seed 1 --key key.svg").exit_code == 0
+    expect (read_file("key.svg") else "").contains("Clue 4 says that Cara")
+    expect run_command("club --key club").exit_code == 2
+
+    refusal = CommandResult { exit_code: 2, stderr: "race: --page and --key name the same file\n" }
+    expect run_command("club --page new.svg --key ./new.svg") == refusal
+    expect (read_file("new.svg") else "").contains("Use the clues")
+    expect run_command("club --page key.svg --key key.svg") == refusal
+  })
+}

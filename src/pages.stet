@@ -1,7 +1,7 @@
-// Lays out the readers' page.
+// Lays out the readers' page and the key's.
 import markup
 import ./categories { Categories }
-import ./edition { Handout }
+import ./edition { Edition, Handout }
 import ./race { places_category }
 import ./sheet { Font, Sheet, accent, filled, gray, group, ink, margin, outline, rule, tint }
 import ./staircase
@@ -13,6 +13,7 @@ const notes_width = 172
 const row_height = 24
 const cell_padding = 10
 const clue_font = Font { size: 13.0 }
+const step_font = Font { size: 11.5 }
 const note_font = Font { size: 11.5, color: gray }
 const cell_font = Font { size: 13.0 }
 
@@ -35,6 +36,41 @@ pub fn puzzle(handout: Handout) -> Text {
   places = names.all[places_category].entries
   draw_table(edit page, names, places.map(place => [place] + List.filled(names.all.size - 1, "")))
   page.svg()
+}
+
+pub fn key(made: Edition) -> Text {
+  names = made.handout.names
+  subtitle = "The key to puzzle {made.handout.seed}."
+  var page = Sheet.new(made.handout.title, subtitle, table_width(names))
+  draw_table(edit page, names, made.result_rows())
+  page.y += gap
+
+  page.heading("HOW TO WORK IT OUT")
+  page.add(note_font.line(margin, page.y + 10, wording.key_convention, page.width))
+  page.y += 22
+  draw_steps(edit page, made.steps)
+  page.svg()
+}
+
+// Draws the steps in two columns of about the same height.
+fn draw_steps(edit page: Sheet, steps: [Text]) {
+  width = (page.width - gap) / 2
+  line_count = steps.sum(step => step_font.wrap(step, width - indent(step_font)).size)
+  top = page.y
+  halfway = top + (line_count * line_height(step_font) + steps.size * paragraph_gap) / 2
+
+  var x = margin, bottom = top
+  for at, step in steps {
+    if x == margin and page.y >= halfway {
+      x += width + gap
+      page.y = top
+    }
+
+    draw_numbered(edit page, "step", at + 1, step_font, step, x, width)
+    bottom = max(bottom, page.y)
+  }
+
+  page.y = bottom
 }
 
 // Draws a panel that says what the clues' words mean, and returns where it ends.

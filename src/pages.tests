@@ -37,3 +37,12 @@ test "the grid has a block for each pair of categories, and the table is blank" 
   ]
   expect words_of(svg, "table") == ["Place 1st 2nd 3rd Runners Shirts Towns"]
 }
+
+test "the key has the result and every step, word for word and in order" (seed: u64) {
+  made = made_from(club, seed)
+  svg = key(made)
+  expect words_of(svg, "step") == List.filled_by(made.steps.size, at => "{at + 1} {made.steps[at]}")
+
+  runners = made.result_rows().map(row => row[1]).join(" ")
+  expect words_of(svg, "table")[0].contains("Runners {runners} Shirts")
+}
