@@ -39,7 +39,7 @@ test "each mistake has its message and its exit code" with scenarios {
 test "it saves the page, but never over the categories" with scenarios {
   with_tool(() => {
     expect run_command("club --seed 1 --page page.svg") == run_command("club --seed 1")
-    expect (read_file("page.svg") else "").contains("Ann finished immediately ahead of Bob.")
+    expect (read_file("page.svg") else "").contains("Ann finished somewhere ahead of Bob.")
 
     message = "race: --page would overwrite the categories\n"
     expect run_command("club --page ./club") == CommandResult { exit_code: 2, stderr: message }
@@ -51,7 +51,7 @@ test "it saves the page, but never over the categories" with scenarios {
 test "it saves the key, but never where readers would get it" with scenarios {
   with_tool(() => {
     expect run_command("club --seed 1 --key key.svg").exit_code == 0
-    expect (read_file("key.svg") else "").contains("Clue 4 says that Cara")
+    expect (read_file("key.svg") else "").contains("Clue 2 says that Cara")
     expect run_command("club --key club").exit_code == 2
 
     refusal = CommandResult { exit_code: 2, stderr: "race: --page and --key name the same file\n" }

@@ -74,10 +74,10 @@ fn Maker.write_clues(edit self, round: Size) {
 fn weight(relation: Relation, round: Size) -> F64 {
   match relation {
     :same => 0.3 + F64(round) / 20.0
-    :different => 6.0
+    :different => 9.0
     :somewhere_ahead => 5.0
     :immediately_ahead => 2.0
-    :next_to => 3.0
+    :next_to => 4.0
   }
 }
 
@@ -100,7 +100,10 @@ fn Maker.propose(edit self, round: Size) -> Clue? {
 
 // Drops each clue that the solver can finish without.
 fn Maker.prune(edit self) {
+  // What can't go together is the weakest kind of clue. It's tried last, or little of it would be
+  // left.
   @rng.shuffle(edit @candidates)
+  @candidates.sort_by(each => each.clue.relation != :different)
   for at in reverse 0..@candidates.size {
     if @candidates[at].rival is none and solver.solve(@shape, @clues_without(at)).is_finished() {
       _ = @candidates.remove(at)

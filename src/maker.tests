@@ -41,12 +41,14 @@ test "a seed always gives the same puzzle, and another seed gives another" {
   expect draft(shape, 7).answer != draft(shape, 8).answer
 }
 
-test "every kind of clue is used, and few give a pair away" {
+test "each kind of clue has a fair share, and few give a pair away" {
   var clues = List<Clue>()
   for seed in 0..20 {
     clues.append(draft(Shape { runners: 5, categories: 4 }, u64(seed)).clues)
   }
 
-  expect Relation.all.all(relation => clues.any(clue => clue.relation == relation))
-  expect clues.count(clue => clue.relation == :same) * 8 < clues.size
+  for relation in Relation.all {
+    count = clues.count(clue => clue.relation == relation)
+    expect if relation == :same { 0 < count * 8 < clues.size } else { count * 7 > clues.size }
+  }
 }
