@@ -1,0 +1,15 @@
+#!/bin/sh
+# Makes puzzles far larger than a newsletter would print. The program checks each one itself.
+set -e
+
+for size in "12 4" "20 2" "4 12" "40 1"; do
+  set -- $size
+  for category in $(seq "$2"); do
+    echo "Kind $category: $(seq -s, -f "k${category}e%g" "$1")"
+  done > categories.txt
+
+  "$PROGRAM" categories.txt --seed 1 --page page.svg --key key.svg > out
+  test "$(grep -cE '^[0-9]+(st|nd|rd|th) ' out)" = "$1"
+  test "$(grep -c 'class="block"' page.svg)" = $(($2 * ($2 + 1) / 2))
+  test "$(tail -n 1 key.svg)" = "</svg>"
+done
