@@ -16,3 +16,17 @@
    no two entries are described in the same words.
 5. The readers' page has every clue and an empty grid, and gives nothing else away.
 6. The same categories and seed always make the same puzzle.
+
+## Other rules that a user would notice
+- Besides the spec's three kinds of clue, a few give a pair away, as in "Ann was in red". They're
+  commoner in very large puzzles.
+- A clue about order never points to a runner by place, and "next to" means one place apart.
+- The key leaves out marks that the result doesn't depend on. A step may cite a tick for a cross in the
+  same row or column.
+- A race needs at least two runners. An entry can't hold a comma or a control character.
+- Blank lines and lines that begin with # are skipped, and each run of whitespace becomes one space.
+- Categories are refused if two have the same heading, if one is called Place or Places, or if two
+  entries would be described alike. Case doesn't count in any of those.
+- `--page` and `--key` replace a file that's there, but never the categories, and the key never replaces
+  the page.
+- A fresh puzzle's number is below a million. `--seed` takes any number from 0 to 2^64 - 1.
