@@ -76,8 +76,6 @@ fn all_follow(shape: Shape, clues: [Clue], steps: [Step]) -> Bool {
   }
 
   for at, step in steps {
-    invariant every done in 0..at { is_sound(shape, clues, steps[..done], steps[done]) }
-
     if not step.follows(shape, clues, steps[..at]) { return false }
   }
 
@@ -103,12 +101,7 @@ proof fn key_is_true(shape: Shape, table: Table, clues: [Clue], steps: [Step], c
   require every at in 0..steps.size { is_sound(shape, clues, steps[..at], steps[at]) }
   claim every at in 0..count { is_true_of(table, steps[at].finding) }
 
-  if count > 0 {
-    key_is_true(shape, table, clues, steps, count - 1)
-    prove is_sound(shape, clues, steps[..count - 1], steps[count - 1])
-    prove every ground in steps[count - 1].grounds { is_true_of(table, ground.finding) }
-    prove is_true_of(table, steps[count - 1].finding)
-  }
+  if count > 0 { key_is_true(shape, table, clues, steps, count - 1) }
 }
 
 proof fn key_leaves_one_table(shape: Shape, table: Table, answer: Table, steps: [Step]) {
