@@ -84,7 +84,7 @@ fn parse_line(line: Str, is_first: Bool) -> Category {
   if heading.is_empty() { refuse("the heading is missing") }
 
   entries: List<Text> = list.split(',').map(entry => copy entry.trim())
-  if entries.has("") { refuse("an entry is blank") }
+  if entries.any(entry => unicode.display_width(entry) == 0) { refuse("an entry is blank") }
   if entries.size < 2 {
     refuse("a race needs two or more runners, so list two or more entries")
   }

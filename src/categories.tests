@@ -42,6 +42,7 @@ test "a mistake is reported with its line" {
   expect problem_in("\nAnn, Bob").starts_with("line 2: expected a heading, a colon and a list")
   expect problem_in("(in *): red, blue") == "line 1: the heading is missing"
   expect problem_in("Runners: Ann, Bob,") == "line 1: an entry is blank"
+  expect problem_in("Runners: Ann, \u{200b}") == "line 1: an entry is blank"
   expect problem_in("Runners: Ann").starts_with("line 1: a race needs two or more runners")
   expect problem_in("Hats (* *): a, b") == "line 1: a phrase can only have one *"
   expect problem_in("Runners: A\u{1b}, B") == "line 1: there's a character that can't be printed"
