@@ -92,7 +92,11 @@ fn Solver.mark_places(edit self, clues: [Clue]) {
     if clue.relation is :same | :different { continue }
     before = @deductions.size
     for subject in [clue.first, clue.second] {
-      if not subject.is_place() { @mark_places_of(subject, clue, number) }
+      if not subject.is_place() {
+        @mark_places_of(subject, clue, number)
+      } else if not @has_room(clue, subject, subject.index) {
+        fail Contradiction {}
+      }
     }
 
     // A reader would tick a row's last box before going on to the next clue, so the key does too.

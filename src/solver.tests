@@ -77,3 +77,8 @@ test "a row's last box is ticked before the next clue is read" {
   ticked = deductions.find_where(each => each.reason == :only_one_left) else panic("never")
   expect deductions[ticked + 1].reason == :placed(3)
 }
+
+test "a false clue about two places is a contradiction" {
+  var solver = Solver.new(Grid.new(small))
+  expect solver.run([clue(place_item(1), :immediately_ahead, place_item(0))]) fails Contradiction {}
+}
