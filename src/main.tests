@@ -8,6 +8,10 @@ fn with_tool(scene: fn()) {
   scenarios.run(main, autostart: false, files: [("club", club), ("uneven", uneven)], scene)
 }
 
+fn number_in(printed: Str) -> Text {
+  printed.lines()[0].trim_prefix("Who Won the Race? (puzzle ").trim_suffix(")")
+}
+
 const club_puzzle: [u8] = embed "../test/club-1.txt"
 
 test "it prints the clues, the result and the key" with scenarios {
@@ -20,8 +24,23 @@ test "it prints the clues, the result and the key" with scenarios {
 test "a fresh puzzle can be made again from its number" with scenarios {
   with_tool(() => {
     fresh = run_command("club")
-    seed = fresh.stdout.lines()[0].trim_prefix("Who Won the Race? (puzzle ").trim_suffix(")")
+    seed = number_in(fresh.stdout)
     expect run_command("club --seed {seed}") == fresh
+  })
+}
+
+test "a fresh puzzle's pages have its number, and it makes them both again" with scenarios {
+  with_tool(() => {
+    fresh = run_command("club --page page.svg --key key.svg")
+    seed = number_in(fresh.stdout)
+    expect (read_file("page.svg") else "").contains(">Puzzle {seed}. ")
+    expect (read_file("key.svg") else "").contains(">The key to puzzle {seed}.<")
+
+    // An editor may only ask for the key when the next issue is due.
+    expect run_command("club --seed {seed} --key later-key.svg") == fresh
+    expect run_command("club --seed {seed} --page later-page.svg") == fresh
+    expect read_file("later-key.svg") == read_file("key.svg")
+    expect read_file("later-page.svg") == read_file("page.svg")
   })
 }
 

@@ -7,15 +7,15 @@ fn made_from(text: Str, seed: u64) -> Edition {
 
 const club = "Runners: Ann, Bob, Cara\nShirts: red, blue, green\nTowns: Bath, Leeds, York"
 
+// The words in a piece of SVG, in the order that they're drawn.
+fn words_in(svg: Str) -> Text {
+  lines = svg.split_text("</text>").list()
+  lines[..lines.size - 1].map(line => line.cut_last('>').1 else "").join(" ").replace("&#39;", "'")
+}
+
 // The words in each group of that class. Such a group mustn't hold another.
 fn words_of(svg: Str, class: Str) -> List<Text> {
-  svg.split_text("<g class=\"{class}\">").list()[1..].map(rest => {
-    lines = rest.cut_text("</g>").0.split_text("</text>").list()
-    lines[..lines.size - 1]
-      .map(line => line.cut_last('>').1 else "")
-      .join(" ")
-      .replace("&#39;", "'")
-  })
+  svg.split_text("<g class=\"{class}\">").list()[1..].map(rest => words_in(rest.cut_text("</g>").0))
 }
 
 test "the page has every clue, word for word and in order" (seed: u64) {
@@ -45,4 +45,33 @@ test "the key has the result and every step, word for word and in order" (seed: 
 
   runners = made.result_rows().map(row => row[1]).join(" ")
   expect words_of(svg, "table")[0].contains("Runners {runners} Shirts")
+}
+
+test "the page says what each of the clues' terms means" {
+  meanings = [
+    "There were no ties, and each entry in the grid belongs to exactly one runner.",
+    "“Immediately ahead” means that nobody finished in between.",
+    "“Somewhere ahead” means any number of places ahead, perhaps only one.",
+    "“Next to each other” means one place apart, in either order.",
+  ]
+  expect words_of(puzzle(made_from(club, 1).handout), "notes") == [meanings.join(" ")]
+}
+
+test "the page has its title and its number, and no words that give more away" (seed: u64) {
+  svg = puzzle(made_from(club, seed).handout)
+  top = "Race Puzzle {seed}. Use the clues to work out who finished where. CLUES"
+  parts = ["notes", "clue", "labels", "table"].flat_map(class => words_of(svg, class))
+  expect words_in(svg) == "{top} {parts.join(" ")}"
+}
+
+test "the key has the same title and number, and says what a tick means" (seed: u64) {
+  svg = key(made_from(club, seed))
+  expect words_in(svg)
+    == [
+      "Race The key to puzzle {seed}.",
+      words_of(svg, "table")[0],
+      "HOW TO WORK IT OUT",
+      "A tick also crosses out the rest of its row and column in that block of the grid.",
+      words_of(svg, "step").join(" "),
+    ].join(" ")
 }
