@@ -2,6 +2,7 @@
 """Looks at where everything is on the built program's two pages, to see that a reader can use them."""
 import itertools
 import os
+import re
 import subprocess
 
 from drawing import Box, Drawing, contrast
@@ -9,6 +10,7 @@ from drawing import Box, Drawing, contrast
 UNPRINTABLE_EDGE = 24  # a quarter of an inch
 SMALLEST_TEXT = 8  # six points
 LEAST_CONTRAST = 4.5  # what WCAG asks of body text
+SMALLEST_BOX = 19  # five millimeters
 
 
 def check_text_is_legible(drawing):
@@ -69,13 +71,102 @@ def check_paragraphs(drawing, kind):
             check_reads_downward([lines[-1], following])
 
 
+class Ruling:
+    """The ruled lines of a grid or a table."""
+
+    def __init__(self, drawing, part):
+        lines = drawing.find("line", part)
+        assert all(contrast(line.color, "white") >= 2 for line in lines), "a line is too faint"
+        self.upright = [line.box for line in lines if line.box.left == line.box.right]
+        self.level = [line.box for line in lines if line.box.top == line.box.bottom]
+
+    def cell_at(self, x, y):
+        """The box between the nearest lines around a point, or None if a side is open."""
+        xs = [line.left for line in self.upright if line.top <= y <= line.bottom]
+        ys = [line.top for line in self.level if line.left <= x <= line.right]
+        sides = [
+            max((at for at in xs if at <= x), default=None),
+            max((at for at in ys if at <= y), default=None),
+            min((at for at in xs if at >= x), default=None),
+            min((at for at in ys if at >= y), default=None),
+        ]
+        return None if None in sides else Box(*sides)
+
+
+def grid_labels(page, ruling, categories):
+    """The labels down the side and along the top, each as its heading, its entry and its cell."""
+    texts = page.find("text", "grid")
+    rows, columns = [], []
+    for band in page.find("fill", "grid"):
+        # A heading is written along a narrow band, which runs past the ends of its entries.
+        inside = [text.words for text in texts if band.box.holds(text.box)]
+        if len(inside) != 1:
+            continue
+
+        [heading], (left, top, right, bottom) = inside, band.box
+        is_side = bottom - top > right - left
+        if is_side:
+            beside = [text for text in texts if top < text.box.center()[1] < bottom]
+        else:
+            beside = [text for text in texts if left < text.box.center()[0] < right]
+
+        beside = sorted((text for text in beside if not band.box.holds(text.box)), key=lambda t: t.box)
+        assert [text.words for text in beside] == categories[heading], f"under {heading}: {beside}"
+        for text in beside:
+            (rows if is_side else columns).append((heading, text.words, ruling.cell_at(*text.box.center())))
+
+    return rows, columns
+
+
+def check_grid(page, categories):
+    """Following two labels leads to one empty box, for each pair from different categories."""
+    ruling = Ruling(page, "grid")
+    rows, columns = grid_labels(page, ruling, categories)
+    painted = [mark.box for mark in page.marks[1:] if mark.kind != "line"] + ruling.upright + ruling.level
+    pairs = []
+    for (*down, row), (*across, column) in itertools.product(rows, columns):
+        box = Box(column.left, row.top, column.right, row.bottom)
+        assert not any(box.overlaps(other) for other in painted), f"{down} and {across}: not empty"
+        if cell := ruling.cell_at(*box.center()):
+            assert cell == box, f"{down} and {across}: {cell} doesn't line up with its labels"
+            assert box.right - box.left == box.bottom - box.top >= SMALLEST_BOX, box
+            pairs.append(sorted([tuple(down), tuple(across)]))
+
+    items = sorted((heading, entry) for heading, entries in categories.items() for entry in entries)
+    wanted = [[item, other] for item, other in itertools.combinations(items, 2) if item[0] != other[0]]
+    assert sorted(pairs) == wanted, "a pair has no box, or has two"
+
+
+def read_table(drawing):
+    """The finishing table's rows, found by looking across from a place and down from a heading."""
+    ruling, texts = Ruling(drawing, "table"), drawing.find("text", "table")
+    top = min(text.box.top for text in texts)
+    headings = sorted((text for text in texts if text.box.top == top), key=lambda text: text.box)
+    places = sorted((text for text in texts if text.box.left == headings[0].box.left), key=lambda t: t.box)
+
+    rows = [[heading.words for heading in headings]]
+    for place in places[1:]:
+        cells = [ruling.cell_at(heading.box.left, place.box.center()[1]) for heading in headings]
+        assert len(set(cells)) == len(cells), "two columns share a cell"
+        assert all(heading.box.right < cell.right for heading, cell in zip(headings, cells))
+        rows.append([" ".join(text.words for text in texts if cell.holds(text.box)) for cell in cells])
+
+    assert sum(cell != "" for row in rows for cell in row) == len(texts), "some words are in no cell"
+    return rows
+
+
+def ordinal(number):
+    ending = "th" if number % 100 in [11, 12, 13] else {1: "st", 2: "nd", 3: "rd"}.get(number % 10, "th")
+    return f"{number}{ending}"
+
+
 def check_pages(categories, seed, title="Who Won the Race?"):
     print(f"{list(categories)}, seed {seed}", flush=True)
     with open("club.txt", "w", encoding="utf-8") as file:
         file.writelines(f"{heading}: {', '.join(entries)}\n" for heading, entries in categories.items())
 
     options = ["--seed", str(seed), "--title", title, "--page", "page.svg", "--key", "key.svg"]
-    subprocess.run([os.environ["PROGRAM"], "club.txt", *options], check=True, capture_output=True)
+    printed = subprocess.check_output([os.environ["PROGRAM"], "club.txt", *options], encoding="utf-8")
     page, key = Drawing("page.svg"), Drawing("key.svg")
     for drawing in [page, key]:
         check_text_is_legible(drawing)
@@ -84,6 +175,14 @@ def check_pages(categories, seed, title="Who Won the Race?"):
     check_reads_downward(page.find("text", "notes"))
     check_paragraphs(page, "clue")
     check_paragraphs(key, "step")
+
+    places = [ordinal(at + 1) for at, _ in enumerate(next(iter(categories.values())))]
+    check_grid(page, {"Place": places, **categories})
+
+    blank = [[place] + [""] * len(categories) for place in places]
+    assert read_table(page) == [["Place", *categories], *blank]
+    result = printed.split("\nRESULT\n")[1].split("\n\n")[0]
+    assert read_table(key) == [re.split("  +", row) for row in result.splitlines()]
 
 
 def numbered(runners, category_count):
