@@ -29,4 +29,6 @@
   entries would be described alike. Case doesn't count in any of those.
 - `--page` and `--key` replace a file that's there, but never the categories, and the key never replaces
   the page.
+- The grid's boxes grow if a heading would otherwise be smaller than six points. A title or a single
+  word that's too long for its line shrinks to fit, however small that makes it.
 - A fresh puzzle's number is below a million. `--seed` takes any number from 0 to 2^64 - 1.

@@ -8,6 +8,7 @@ const band = 20  // the thickness of a heading's band
 const padding = 7
 const entry_font = Font { size: 12.0 }
 const heading_font = Font { size: 11.0, color: "white", is_bold: true, anchor: :middle }
+const smallest_heading_font = Font { ..heading_font, size: 8.0 }
 
 // The categories along the top and down the side. Row r has blocks in all but the last r columns.
 fn columns(names: Categories) -> [Category] { names.all[1..] }
@@ -16,9 +17,12 @@ fn rows(names: Categories) -> List<Category> {
   [names.all[places_category]] + names.all[2..].reversed()
 }
 
-// Boxes shrink to keep the grid on the page, but stay large enough for a pencil.
+// Boxes shrink to keep the grid on the page, but stay large enough for a pencil, and for a block's
+// heading to be read.
 fn box_size(names: Categories) -> Int {
-  (400 / (columns(names).size * names.shape().runners)).clamp(22, 44)
+  runners = names.shape().runners
+  heading_room = smallest_heading_font.widest(names.all.map(each => each.heading)) + padding
+  max((400 / (columns(names).size * runners)).clamp(22, 44), heading_room.ceil_div(runners))
 }
 
 // The room that headings and entries take, beside or above the boxes.

@@ -203,9 +203,19 @@ AWKWARD = {
     "Snacks": ["a slice of bread and butter with rather too much jam on it", "tea", "0000000000"],
 }
 
+# With few runners, a heading has little room above its entries.
+WORDY = {
+    "Runners": ["Ann", "Bob", "Cara"],
+    "Favourite post-race snacks": ["cake", "soup", "chips"],
+    "Years since joining the club": ["one", "two", "ten"],
+    "Hometowns": ["Bath", "Derby", "Leeds"],
+    "Shirts": ["red", "blue", "green"],
+}
+
 for seed in range(5):
     check_pages(CLUB, seed)
     check_pages(AWKWARD, seed)
+    check_pages(WORDY, seed)
 
 check_pages(CLUB, 2**64 - 1, title="The Borrowdale and District Harriers' Boxing Day Handicap, 2026")
 for runners, category_count in [(2, 1), (2, 2), (3, 1), (2, 9), (4, 6), (7, 3), (10, 4), (24, 1)]:
