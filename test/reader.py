@@ -2,46 +2,111 @@
 """Reads the built program's two pages as a reader would, knowing only the English on them.
 
 It solves each puzzle by its own search, tries it without each clue, and checks every sentence of the
-key against just what that sentence cites.
+key against just what that sentence cites. A sentence that could be read in two ways fails.
 """
+import itertools
 import os
 import re
 import subprocess
 import xml.etree.ElementTree as xml
+from typing import NamedTuple
 
 SVG = "{http://www.w3.org/2000/svg}"
-PLACES = ["1st", "2nd", "3rd", "4th", "5th", "6th"]
-CATEGORIES = [
-    ("Runners", ["Ann", "Bob", "O'Neil", "Zoë", "Eli", "R&B"]),
-    ("Shirts", ["red", "blue", "green", "gold", "<white>", "sky blue"]),
-    ("Hometowns", ["Bath", "Derby", "Leeds", "Ripon", "York", "St Ives"]),
-    ("Pets (with the *)", ["cat", "dog", "newt", "pony", "hen", "goat"]),
-]
-CATEGORY_OF = {entry: heading for heading, entries in CATEGORIES for entry in entries}
 
-# A statement is some entries, and a test of their places.
+
+class Category(NamedTuple):
+    label: str  # what the editor writes before the colon
+    runner: str  # how a reader expects a runner to be pointed out, with * for the entry
+    after_was: str  # the same, after "was" or "wasn't"
+    entries: list
+
+    def heading(self):
+        return self.label.split(" (")[0]
+
+
+def category(label, runner, entries, after_was=None):
+    return Category(label, runner, after_was or runner, entries.split(", "))
+
+
+PLACE = category("Place", "whoever finished *", "1st, 2nd, 3rd, 4th, 5th, 6th")
+RUNNERS = category("Runners", "*", "Ann, Bob, O'Neil, Zoë, Eli, R&B")
+SHIRTS = category("Shirts", "the runner in *", "red, blue, green, gold, <white>, sky blue", "in *")
+TOWNS = category("Hometowns", "the runner from *", "Bath, Derby, Leeds, Ripon, York, St Ives", "from *")
+PETS = category("Pets (with the *)", "the runner with the *", "cat, dog, newt, pony, hen, goat")
+SNACKS = category("Snacks (who ate *)", "the runner who ate *", "figs, fish and chips, a bun, jam, ham, pie")
+
+# Each of these shares some entries with another category.
+SURNAMES = category("Surnames (*)", "*", "de Vries, Bath, Lee, Ng, York, Smith-Jones")
+COACHES = category("Coaches", "the runner whose coach was *", "Bob, Ann, Zoë, Kim, Max, Eli")
+HATS = category("Hats (in the * hat)", "the runner in the * hat", "blue, red, gold, tan", "in the * hat")
+CLUBS = category("Clubs (racing for *)", "the runner racing for *", "Derby, Bath, York, Ely", "racing for *")
+
+# An item is a category's heading and one of its entries.
+PLACES = [("Place", place) for place in PLACE.entries]
+
+# A statement is some items, and a test of their places.
 ORDERINGS = [
     ("(.*) finished somewhere ahead of (.*)", lambda a, b: a < b),
     ("(.*) finished immediately ahead of (.*)", lambda a, b: a + 1 == b),
-    ("(.*) and (.*) finished next to each other", lambda a, b: abs(a - b) == 1),
 ]
+NEXT_TO = " finished next to each other"
 
 
-def entry_in(words):
-    entry = re.sub("^([Ww]hoever finished |([Tt]he runner )?(in|from|with the) )", "", words)
-    assert entry in CATEGORY_OF or entry in PLACES, words
-    return entry
+def cuts(words, separator):
+    """Each way to cut the words in two at the separator."""
+    return [(words[: found.start()], words[found.end() :]) for found in re.finditer(separator, words)]
 
 
-def statement(words):
+def choices_in(words, form, within):
+    """The one or more items that the words list in this form, or None."""
+    before, after = form.split("*")
+    if match := re.fullmatch(f"{re.escape(before)}(.*){re.escape(after)}", words):
+        entries = re.split(", | or ", match[1])
+        if all(entry in within.entries for entry in entries):
+            return [(within.heading(), entry) for entry in entries]
+    return None
+
+
+def runners_in(words, categories):
+    """Each item that the words could point to. They may have been given a capital."""
+    return [
+        (each.heading(), entry)
+        for each in [PLACE, *categories]
+        for entry in each.entries
+        if words in [described := each.runner.replace("*", entry), described[0].upper() + described[1:]]
+    ]
+
+
+def readings(words, categories):
+    """Yields each statement that the words could be taken for."""
+
+    def pairs(first, second):
+        return itertools.product(runners_in(first, categories), runners_in(second, categories))
+
     for pattern, test in ORDERINGS:
         if match := re.fullmatch(pattern, words):
-            return [entry_in(who) for who in match.groups()], test
+            yield from ((pair, test) for pair in pairs(*match.groups()))
 
-    who, verb, what = re.fullmatch("(.*) (wasn't|was|didn't finish|finished) (.*)", words).groups()
-    choices = [entry_in(choice) for choice in re.split(", | or ", what)]
-    was = "n't" not in verb
-    return [entry_in(who)] + choices, lambda place, *others: (place in others) == was
+    if words.endswith(NEXT_TO):
+        for halves in cuts(words.removesuffix(NEXT_TO), " and "):
+            yield from ((pair, lambda a, b: abs(a - b) == 1) for pair in pairs(*halves))
+
+    forms = [(each.after_was, each) for each in categories]
+    for verb, test, objects in [
+        (" was ", lambda place, *others: place in others, forms),
+        (" wasn't ", lambda place, *others: place not in others, forms),
+        (" finished ", lambda place, *others: place in others, [("*", PLACE)]),
+        (" didn't finish ", lambda place, *others: place not in others, [("*", PLACE)]),
+    ]:
+        for (who, what), (form, within) in itertools.product(cuts(words, verb), objects):
+            if choices := choices_in(what, form, within):
+                yield from (([subject, *choices], test) for subject in runners_in(who, categories))
+
+
+def statement(words, categories):
+    found = list(readings(words, categories))
+    assert len(found) == 1, f"{words}: has {len(found)} meanings"
+    return found[0]
 
 
 def opposite(said):
@@ -57,9 +122,7 @@ def tables(statements, runners, entries=()):
 
     def can_take(entry, place):
         tried = {**placed, entry: place}
-        return all(
-            placed[other] != place for other in placed if CATEGORY_OF.get(other) == CATEGORY_OF[entry]
-        ) and all(
+        return all(placed[other] != place for other in placed if other[0] == entry[0]) and all(
             test(*(tried[each] for each in mentioned))
             for mentioned, test in about[entry]
             if all(each in tried for each in mentioned)
@@ -97,43 +160,57 @@ def paragraphs(path, name):
     return [" ".join(lines[1:]).removesuffix(".") for lines in found]
 
 
-def check_step(step, clues, findings, runners):
+def cited_in(numbers, sources):
+    positions = [int(number) - 1 for number in re.split(", | and ", numbers)]
+    assert all(0 <= at < len(sources) for at in positions), f"{numbers}: not there, or not earlier"
+    return [sources[at] for at in positions]
+
+
+def check_step(step, clues, findings, runners, categories):
     """Checks one step against the clues and the findings before it, and returns its own."""
     if match := re.fullmatch(r"Clue (\d+) says that (.*)", step):
-        premises, finding = [clues[int(match[1]) - 1]], statement(match[2])
+        premises, finding = cited_in(match[1], clues), statement(match[2], categories)
     else:
         *reasons, last = step.split(". ")
         assert last.startswith("So "), step
-        premises, finding = [], statement(last[3:])
+        premises, finding = [], statement(last[3:], categories)
         for reason in reasons:
             words, kind, numbers = re.fullmatch(r"(.*) \((clue|step)s? (.*)\)", reason).groups()
-            sources = clues if kind == "clue" else findings
-            cited = [sources[int(number) - 1] for number in re.split(", | and ", numbers)]
-            assert follows(statement(words), cited, runners), f"{reason}: not in what it cites"
-            premises.append(statement(words))
+            cited = cited_in(numbers, clues if kind == "clue" else findings)
+            premises.append(statement(words, categories))
+            assert follows(premises[-1], cited, runners), f"{reason}: not in what it cites"
 
     assert follows(finding, premises, runners), f"{step}: doesn't follow"
     return finding
 
 
-def check_puzzle(runners, category_count, seed):
-    chosen = [(heading, entries[:runners]) for heading, entries in CATEGORIES[:category_count]]
+def check_printed(printed, heading, sentences):
+    lines = printed.split(f"\n{heading}\n")[1].split("\n\n")[0].splitlines()
+    numbered = [f"{at + 1}. {sentence}." for at, sentence in enumerate(sentences)]
+    assert [line for line in lines if line[0].isdigit()] == numbered, f"{heading} differs from the page"
+
+
+def check_puzzle(runners, categories, seed):
+    chosen = [each._replace(entries=each.entries[:runners]) for each in categories]
     with open("club.txt", "w", encoding="utf-8") as file:
-        file.writelines(f"{heading}: {', '.join(entries)}\n" for heading, entries in chosen)
+        file.writelines(f"{each.label}: {', '.join(each.entries)}\n" for each in chosen)
 
     options = ["--seed", str(seed), "--page", "page.svg", "--key", "key.svg"]
-    subprocess.run([os.environ["PROGRAM"], "club.txt", *options], check=True, capture_output=True)
+    printed = subprocess.check_output([os.environ["PROGRAM"], "club.txt", *options], encoding="utf-8")
+    check_printed(printed, "CLUES", paragraphs("page.svg", "clue"))
+    check_printed(printed, "KEY", paragraphs("key.svg", "step"))
 
     # The key's table has a heading and then a cell for each place, a column at a time.
     [cells] = groups("key.svg", "table")
-    answer = {cell: at % (runners + 1) - 1 for at, cell in enumerate(cells) if at % (runners + 1)}
-    entries = [entry for _, listed in chosen for entry in listed]
+    columns = [cells[at : at + runners + 1] for at in range(0, len(cells), runners + 1)]
+    answer = {(heading, cell): at for heading, *column in columns for at, cell in enumerate(column)}
+    entries = [(each.heading(), entry) for each in chosen for entry in each.entries]
 
     def has_another_table(statements):
         found = tables(statements, runners, entries)
         return any(any(table[entry] != answer[entry] for entry in entries) for table in found)
 
-    clues = [statement(words) for words in paragraphs("page.svg", "clue")]
+    clues = [statement(words, chosen) for words in paragraphs("page.svg", "clue")]
     assert all(test(*(answer[entry] for entry in mentioned)) for mentioned, test in clues)
     assert not has_another_table(clues), "a second table fits"
     for at in range(len(clues)):
@@ -141,12 +218,23 @@ def check_puzzle(runners, category_count, seed):
 
     findings = []
     for step in paragraphs("key.svg", "step"):
-        findings.append(check_step(step, clues, findings, runners))
+        findings.append(check_step(step, clues, findings, runners, chosen))
 
     assert not has_another_table(findings), "the key stops early"
 
 
-for runners, category_count, puzzles in [(2, 3, 5), (3, 4, 10), (4, 4, 10), (5, 3, 20), (6, 2, 10)]:
+for runners, categories, puzzles in [
+    (2, [RUNNERS, SHIRTS, TOWNS], 5),
+    (3, [RUNNERS, SHIRTS, TOWNS, PETS], 10),
+    (4, [RUNNERS, SHIRTS, TOWNS, PETS], 10),
+    (5, [RUNNERS, SHIRTS, TOWNS], 20),
+    (6, [RUNNERS, SHIRTS], 10),
+    (3, [RUNNERS, SURNAMES, COACHES, SNACKS, TOWNS], 10),
+    (4, [RUNNERS, SURNAMES, COACHES, SNACKS], 10),
+    (4, [SHIRTS, HATS, TOWNS, CLUBS], 10),
+    (5, [SNACKS, SURNAMES, RUNNERS], 10),
+    (6, [RUNNERS, COACHES], 5),
+]:
     for seed in range(puzzles):
-        print(f"{runners} runners, {category_count} categories, seed {seed}", flush=True)
-        check_puzzle(runners, category_count, seed)
+        print(f"{runners} runners, {[each.label for each in categories]}, seed {seed}", flush=True)
+        check_puzzle(runners, categories, seed)
