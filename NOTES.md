@@ -26,7 +26,8 @@
 - A race needs at least two runners. An entry can't hold a comma or a control character.
 - Blank lines and lines that begin with # are skipped, and each run of whitespace becomes one space.
 - Categories are refused if two have the same heading, if one is called Place or Places, or if two
-  entries would be described alike. Case doesn't count in any of those.
+  entries, or an entry and a place, would be described alike. Case and invisible characters don't
+  count in any of those.
 - `--page` and `--key` replace a file that's there, but never the categories, and the key never replaces
   the page.
 - The grid's boxes grow if a heading would otherwise be smaller than six points. A title or a single

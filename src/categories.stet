@@ -42,21 +42,14 @@ pub fn parse(text: Str) -> Categories {
     line = unicode.words(raw).join(" ")
     if line.is_empty() or line.starts_with("#") { continue }
 
-    category = parse_line(line, is_first: all.is_empty()) catch Mistake { message } {
+    {
+      category = parse_line(line, is_first: all.is_empty())
+      if all.is_empty() { add(places(category.entries.size), edit all, edit runners) }
+      check_fits(category, all[places_category].entries.size, edit headings)
+      add(category, edit all, edit runners)
+    } catch Mistake { message } {
       fail Problem { line: at + 1, message }
     }
-
-    if all.is_empty() { all.push(places(category.entries.size)) }
-    check_fits(
-      category,
-      all[places_category].entries.size,
-      edit headings,
-      edit runners,
-    ) catch Mistake { message } {
-      fail Problem { line: at + 1, message }
-    }
-
-    all.push(category)
   }
 
   if all.is_empty() {
@@ -81,7 +74,7 @@ fn parse_line(line: Str, is_first: Bool) -> Category {
     else refuse("expected a heading, a colon and a list, as in \"Runners: Ann, Bob, Cara\"")
 
   (heading, phrase) = split_label(label.trim())
-  if heading.is_empty() { refuse("the heading is missing") }
+  if unicode.display_width(heading) == 0 { refuse("the heading is missing") }
 
   entries: List<Text> = list.split(',').map(entry => copy entry.trim())
   if entries.any(entry => unicode.display_width(entry) == 0) { refuse("an entry is blank") }
@@ -135,24 +128,39 @@ fn singular(noun: Str) -> Text {
   noun.trim_suffix("s")
 }
 
-// Checks a category against the earlier ones, and records its heading and how it names runners.
-fn check_fits(category: Category, count: Size, edit headings: Set<Text>, edit runners: Set<Text>) {
+// Checks a category against the earlier ones, and records its heading.
+fn check_fits(category: Category, count: Size, edit headings: Set<Text>) {
   if category.entries.size != count {
     refuse("there are {category.entries.size} entries here, but {count} in the first category")
   }
 
-  heading = unicode.name_key(category.heading)
+  heading = as_read(category.heading)
   if heading is "place" | "places" { refuse("leave out the places, which every puzzle has") }
   if not headings.add(heading) {
     refuse("there's already a category called \"{category.heading}\"")
   }
+}
 
+// Adds a category, unless it would name a runner in words that are taken. `runners` has those.
+fn add(category: Category, edit all: List<Category>, edit runners: Set<Text>) {
   for entry in category.entries {
     runner = category.style.runner(entry)
-    if not runners.add(unicode.name_key(runner)) {
-      refuse("two entries would both be called \"{runner}\"")
-    }
+    if not runners.add(as_read(runner)) { refuse("two entries would both be called \"{runner}\"") }
   }
+
+  all.push(category)
+}
+
+// Leaves out the differences that a reader can't rely on: case, and characters that don't show.
+fn as_read(words: Str) -> Text {
+  var shown = ""
+  for c in words.chars {
+    // Tags are invisible themselves, but they tell England's flag from Scotland's.
+    is_tag = c is '\u{e0020}'..='\u{e007f}'
+    if is_tag or not unicode.is_default_ignorable(c) { shown.push_char(c) }
+  }
+
+  unicode.name_key(unicode.words(shown).join(" "))
 }
 
 fn places(count: Size) -> Category {

@@ -61,6 +61,26 @@ test "no two entries may be described alike" {
   expect problem_in("Shirts: red, blue\nHats (in the * hat): blue, red") == "none"
 }
 
+test "an entry can't be described as a place is" {
+  expect problem_in("Runners: Ann, Whoever finished 2nd")
+    == "line 1: two entries would both be called \"Whoever finished 2nd\""
+}
+
+test "a character that doesn't show can't tell two entries or headings apart" {
+  pasted = each("Ann\u{200b} Lee", "A\u{ad}nn Lee", "Ann \u{2060} Lee", "Ann Lee\u{feff}")
+  expect problem_in("Runners: Ann Lee, {pasted}")
+    == "line 1: two entries would both be called \"{pasted}\""
+  expect problem_in("Ann Lee: a, b\n{pasted}: c, d")
+    == "line 2: there's already a category called \"{pasted}\""
+  expect problem_in("\u{200b}: Ann, Bob") == "line 1: the heading is missing"
+}
+
+test "flags that differ only in their tags are different entries" {
+  england = "🏴\u{e0067}\u{e0062}\u{e0065}\u{e006e}\u{e0067}\u{e007f}"
+  wales = "🏴\u{e0067}\u{e0062}\u{e0077}\u{e006c}\u{e0073}\u{e007f}"
+  expect problem_in("Countries: {england}, {wales}") == "none"
+}
+
 test "any text is read or refused" (label: Text, list: Text) {
   read = parse("{label}:{list},x") catch _ { return }
   expect read.all.all(category => category.entries.size == read.shape().runners)
