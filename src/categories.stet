@@ -12,6 +12,33 @@ pub data Category { heading: Text, style: Style, entries: List<Text> }
 
 // The finishing places, and then the editor's categories.
 pub type Categories { pub readonly all: List<Category> }
+  // Every category has an entry for each runner.
+  claim @all.size >= 2 and are_even(@all)
+
+  // No two entries or places are described in the same words.
+  claim are_told_apart(@all)
+
+spec fn are_even(all: [Category]) -> Bool {
+  every category in all { category.entries.size == all[0].entries.size >= 2 }
+}
+
+spec fn are_told_apart(all: [Category]) -> Bool {
+  every c, category in all {
+    every d, other in all {
+      every i in 0..category.entries.size {
+        every j in 0..other.entries.size {
+          (c == d and i == j) or described(category, i) != described(other, j)
+        }
+      }
+    }
+  }
+}
+
+// The words for the runner that has one of the category's entries.
+spec fn described(category: Category, index: Int) -> [u8] {
+  entry = category.entries.get(index) else return []
+  category.style.runner(entry).bytes
+}
 
 pub data Problem { line: Int?, message: Text }
 
@@ -39,6 +66,8 @@ pub fn Style.runner(self, entry: Str) -> Text {
 pub fn parse(text: Str) -> Categories {
   var all = List<Category>(), headings = Set<Text>(), runners = Set<Text>()
   for at, raw in text.trim_prefix("\u{feff}").lines() {
+    invariant all.size != 1 and are_even(all) and are_told_apart(all) and are_recorded(all, runners)
+
     line = unicode.words(raw).join(" ")
     if line.is_empty() or line.starts_with("#") { continue }
 
@@ -143,12 +172,37 @@ fn check_fits(category: Category, count: Size, edit headings: Set<Text>) {
 
 // Adds a category, unless it would name a runner in words that are taken. `runners` has those.
 fn add(category: Category, edit all: List<Category>, edit runners: Set<Text>) {
-  for entry in category.entries {
+  proved require are_told_apart(all) and are_recorded(all, runners)
+  claim if succeeds {
+    all == old all + [category] and are_told_apart(all) and are_recorded(all, runners)
+  }
+
+  for at, entry in category.entries {
+    invariant every words in old runners { runners.has(words) }
+    invariant every i in 0..at {
+      is_recorded(category, i, runners)
+        and not is_recorded(category, i, old runners)
+        and every j in 0..i { described(category, j) != described(category, i) }
+    }
+
     runner = category.style.runner(entry)
     if not runners.add(as_read(runner)) { refuse("two entries would both be called \"{runner}\"") }
   }
 
   all.push(category)
+}
+
+spec fn is_recorded(category: Category, index: Int, runners: Set<Text>) -> Bool {
+  entry = category.entries.get(index) else return false
+  category.style.runner(entry) returns _
+    and as_read(category.style.runner(entry)) returns _
+    and runners.has(as_read(category.style.runner(entry)))
+}
+
+spec fn are_recorded(all: [Category], runners: Set<Text>) -> Bool {
+  every category in all {
+    every index in 0..category.entries.size { is_recorded(category, index, runners) }
+  }
 }
 
 // Leaves out the differences that a reader can't rely on: case, and characters that don't show.
