@@ -1,35 +1,64 @@
 // A puzzle in the editor's words: all that the text and the pages show.
 import unicode
 import ./categories { Categories }
-import ./puzzle
+import ./puzzle { Puzzle }
 import ./race { Table }
 import ./wording
 
 // What readers get. It has no answer, so a page that's drawn from it can't give one away.
 pub data Handout { title: Text, seed: u64, names: Categories, clues: List<Text> }
 
-pub data Edition { handout: Handout, answer: Table, steps: List<Text> }
+pub type Edition { pub readonly handout: Handout, pub readonly steps: List<Text>, checked: Puzzle }
+  // It's the puzzle that its number makes.
+  claim @checked == puzzle.make(@handout.names.shape(), @handout.seed)
+  claim @checked.shape == @handout.names.shape()
 
-pub fn make(title: Str, names: Categories, seed: u64) -> Edition {
-  made = puzzle.make(names.shape(), seed)
-  clues = made.clues.map(clue => wording.clue(names, clue))
-  Edition {
-    handout: Handout { title, seed, names, clues },
-    answer: made.answer,
-    steps: made.steps.map(step => wording.step(names, made.clues, step)),
+  // It words each clue and step that was checked, in the same order, and no others.
+  claim @handout.clues.size == @checked.clues.size
+  claim every at, clue in @checked.clues {
+    @handout.clues[at] == wording.clue(@handout.names, clue)
   }
+  claim @steps.size == @checked.steps.size
+  claim every at, step in @checked.steps {
+    @steps[at] == wording.step(@handout.names, @checked.clues, step)
+  }
+
+pub fn make(title: Str, names: Categories, seed: u64) -> Edition uses nothing {
+  claim result.handout.title == title and result.handout.names == names
+  claim result.handout.seed == seed
+
+  checked = puzzle.make(names.shape(), seed)
+  clues = checked.clues.map(clue => wording.clue(names, clue))
+  steps = checked.steps.map(step => wording.step(names, checked.clues, step))
+  Edition { handout: Handout { title, seed, names, clues }, steps, checked }
 }
 
 // The finishing table: a row for each place, with an entry of each category.
 pub fn Edition.result_rows(self) -> List<List<Text>> {
-  names = @handout.names
-  var rows = List<List<Text>>()
-  for place in 0..names.shape().runners {
-    items = List.filled_by(names.all.size, category => @answer.item_at(category, place))
-    rows.push(items.map(item => copy names.entry(item)))
+  claim result.size == @checked.shape.runners
+  claim every row in result { row.size == @checked.shape.categories }
+
+  // Each entry is in its category's column, and in the row of the place that it has in the answer.
+  claim every column, category in @handout.names.all {
+    every index, entry in category.entries {
+      result[@checked.answer.places[column][index]][column] == entry
+    }
   }
 
-  rows
+  names = @handout.names
+  List.filled_by(names.shape().runners, place => row_for(names, @checked.answer, place))
+}
+
+fn row_for(names: Categories, answer: Table, place: Size) -> List<Text> {
+  proved require names.shape().allows(answer)
+  claim result.size == names.all.size
+  claim every column, category in names.all {
+    every index, entry in category.entries {
+      if answer.places[column][index] == place { result[column] == entry }
+    }
+  }
+
+  List.filled_by(names.all.size, category => copy names.entry(answer.item_at(category, place)))
 }
 
 pub fn Edition.text(self) -> Text {

@@ -30,7 +30,9 @@ pub type Puzzle {
 
 pub type Flaw = wrong_answer | unneeded_clue | unsound_step | unfinished_key
 
-pub fn make(shape: Shape, seed: u64) -> Puzzle {
+pub fn make(shape: Shape, seed: u64) -> Puzzle uses nothing {
+  claim result.shape == shape
+
   draft = maker.draft(shape, seed)
   steps = key.explain(shape, draft.clues, solver.solve(shape, draft.clues).deductions)
   check(shape, draft, steps) catch flaw { panic("the maker's puzzle has a flaw: {flaw}") }
