@@ -28,7 +28,10 @@ pub type Puzzle {
   claim every at in 0..@steps.size { is_sound(@shape, @clues, @steps[..at], @steps[at]) }
   claim places_everyone(@shape, @answer, @steps)
 
-pub type Flaw = wrong_answer | unneeded_clue | unsound_step | unfinished_key
+  // Each of a step's findings can be put in one sentence.
+  claim every step in @steps { step.is_sayable(@shape) }
+
+pub type Flaw = wrong_answer | unneeded_clue | unsound_step | unsayable_step | unfinished_key
 
 pub fn make(shape: Shape, seed: u64) -> Puzzle uses nothing {
   claim result.shape == shape
@@ -43,6 +46,7 @@ fn check(shape: Shape, draft: Draft, steps: [Step]) -> Puzzle {
   if not solves(shape, answer, clues) { fail Flaw.wrong_answer }
   if not needs_every_clue(shape, answer, clues, rivals) { fail Flaw.unneeded_clue }
   if not all_follow(shape, clues, steps) { fail Flaw.unsound_step }
+  if not steps.all(step => step.is_sayable(shape)) { fail Flaw.unsayable_step }
   if not places_everyone(shape, answer, steps) { fail Flaw.unfinished_key }
 
   // So the key is itself the reason why no other table fits.

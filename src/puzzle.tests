@@ -1,3 +1,5 @@
+import ./steps { Finding, Ground }
+
 const shape = Shape { runners: 4, categories: 3 }
 
 fn Puzzle.draft(self) -> Draft { Draft { answer: @answer, clues: @clues, rivals: @rivals } }
@@ -34,4 +36,19 @@ test "clues that leave two tables are refused" {
   last = made.clues.size - 1
   draft = Draft { answer: made.answer, clues: made.clues[..last], rivals: made.rivals[..last] }
   expect check(shape, draft, made.steps) fails :unsound_step
+}
+
+test "a step that's true, but that no sentence could say, is refused" {
+  made = make(shape, 1)
+  subject = Item { category: 1, index: 0 }
+  (other, place) = (Item { category: 1, index: 1 }, made.answer.place(subject))
+  placed =
+    made.steps.find_where(step => is_placed(made.answer, [step], subject)) else panic("never")
+  finding = each(
+    Finding { subject, others: [], is_tick: false },
+    Finding { subject, others: [place_item(place), place_item(place)], is_tick: true },
+    Finding { subject, others: [other, place_item((place + 1) % 4)], is_tick: false },
+  )
+  extra = Step { clue: none, grounds: [Ground { finding, steps: [placed] }], finding }
+  expect check(shape, made.draft(), made.steps + [extra]) fails :unsayable_step
 }

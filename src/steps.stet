@@ -79,6 +79,18 @@ fn Finding.is_within(self, shape: Shape) -> Bool {
   shape.has(@subject) and @others.all(other => shape.has(other))
 }
 
+// True if it's one tick, or some crosses in one row of one block, which is all that a sentence can
+// say.
+pub fn Finding.is_sayable(self, shape: Shape) -> Bool {
+  @is_within(shape)
+    and (if @is_tick { @others.size == 1 } else { @others.size >= 1 })
+    and @others.all(other => other.category == @others[0].category)
+}
+
+pub fn Step.is_sayable(self, shape: Shape) -> Bool {
+  @finding.is_sayable(shape) and @grounds.all(ground => ground.finding.is_sayable(shape))
+}
+
 // True if a reader who had marked the facts would see the finding on the grid, with no reasoning.
 fn is_marked(shape: Shape, facts: [Finding], finding: Finding) -> Bool {
   claim every table: Table {
@@ -253,13 +265,13 @@ fn links(facts: [Finding], item: Item, via: Item, other: Item) -> Bool {
 }
 
 // The index of the item in that category that belongs to the same runner as `item`.
-spec fn match_in(table: Table, item: Item, category: Size) -> Int {
+pub spec fn match_in(table: Table, item: Item, category: Size) -> Int {
   places = table.places.get(category) else return -1
   places.find_where(place => place == place_in(table, item)) else -1
 }
 
 // Whatever the result, an item's runner has some item of each category.
-proof fn has_a_match(shape: Shape, item: Item, category: Size) {
+pub proof fn has_a_match(shape: Shape, item: Item, category: Size) {
   require shape.has(item) and category < shape.categories
   claim every table: Table {
     if shape.allows(table) {

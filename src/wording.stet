@@ -2,7 +2,8 @@
 import unicode
 import ./categories { Categories }
 import ./race { Clue, Item }
-import ./steps { Finding, Ground, Step }
+import ./statement { Statement }
+import ./steps { Ground, Step }
 
 // What a reader is told before the clues, so that each has only one meaning.
 pub const conventions: List<Text> = [
@@ -19,7 +20,9 @@ pub fn clue(names: Categories, told: Clue) -> Text { sentence(clue_clause(names,
 
 // A step's reasons, each with where it comes from, and then what follows from them.
 pub fn step(names: Categories, clues: [Clue], made: Step) -> Text {
-  found = statement(names, made.finding)
+  proved require made.is_sayable(names.shape())
+
+  found = stated(names, statement.plain(names.shape(), made.finding))
   var sentences = List<Text>()
   if made.clue is some(at) {
     if clues[at].relation is :same | :different { return "Clue {at + 1} says that {found}." }
@@ -44,22 +47,15 @@ fn clue_clause(names: Categories, told: Clue) -> Text {
 }
 
 fn ground_clause(names: Categories, ground: Ground) -> Text {
-  found = ground.finding
-  left = names.shape().items_in(found.others[0].category).filter(item => not found.others.has(item))
+  proved require ground.finding.is_sayable(names.shape())
 
-  // "Ann finished 1st or 2nd" is easier to take in than a longer list of where she didn't.
-  fact = if not found.is_tick and 2 <= left.size < found.others.size {
-    says(names, found.subject, left, true)
-  } else {
-    statement(names, found)
-  }
-
+  fact = stated(names, statement.shortest(names.shape(), ground.finding))
   noun = if ground.steps.size == 1 { "step" } else { "steps" }
   "{fact} ({noun} {series(ground.steps.map(at => "{at + 1}"), "and")})"
 }
 
-fn statement(names: Categories, found: Finding) -> Text {
-  says(names, found.subject, found.others.sorted_by(item => item.index), found.is_tick)
+fn stated(names: Categories, said: Statement) -> Text {
+  says(names, said.subject, said.choices, said.was)
 }
 
 // Says that the subject was one of `others`, or none of them. They're all in one category.

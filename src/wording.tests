@@ -1,5 +1,6 @@
 import ./model { ann, blue, bob, cara, red }
 import ./race { Relation, place_item }
+import ./steps { Finding }
 
 const cat = Item { category: 3, index: 0 }
 
@@ -59,6 +60,6 @@ test "a step gives its clue, its grounds and its finding" {
     == "The runner in red finished somewhere ahead of Bob (clue 2). "
       + "Bob finished 1st or 2nd (steps 1, 4 and 5). So the runner in red didn't finish 2nd or 3rd."
 
-  expect statement(names(), crosses(place_item(0), [cara, ann]))
+  expect stated(names(), statement.plain(names().shape(), crosses(place_item(0), [cara, ann])))
     == "whoever finished 1st wasn't Ann or Cara"
 }
