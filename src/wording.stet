@@ -16,22 +16,71 @@ pub const conventions: List<Text> = [
 pub const key_convention =
   "A tick also crosses out the rest of its row and column in that block of the grid."
 
-pub fn clue(names: Categories, told: Clue) -> Text { sentence(clue_clause(names, told)) }
+pub fn clue(names: Categories, told: Clue) -> Text { "{capitalized(clue_clause(names, told))}." }
 
 // A step's reasons, each with where it comes from, and then what follows from them.
 pub fn step(names: Categories, clues: [Clue], made: Step) -> Text {
   proved require made.is_sayable(names.shape())
-
-  found = stated(names, statement.plain(names.shape(), made.finding))
-  var sentences = List<Text>()
-  if made.clue is some(at) {
-    if clues[at].relation is :same | :different { return "Clue {at + 1} says that {found}." }
-    sentences.push(sentence("{clue_clause(names, clues[at])} (clue {at + 1})"))
+  claim if quotes_clue(clues, made) {
+    made.grounds.is_empty()
+      and made.clue is some(at)
+      and result == "Clue {at + 1} says that {conclusion(names, made)}."
+  } else {
+    result == (reasons(names, clues, made) + ["So {conclusion(names, made)}."]).join(" ")
   }
 
-  for ground in made.grounds { sentences.push(sentence(ground_clause(names, ground))) }
-  sentences.push("So {found}.")
-  sentences.join(" ")
+  found = conclusion(names, made)
+  if quotes_clue(clues, made) and made.clue is some(at) {
+    return "Clue {at + 1} says that {found}."
+  }
+
+  (reasons(names, clues, made) + ["So {found}."]).join(" ")
+}
+
+// True if the step only marks what a clue says about a pair.
+fn quotes_clue(clues: [Clue], made: Step) -> Bool {
+  made.grounds.is_empty() and made.clue is some(at) and clues[at].relation is :same | :different
+}
+
+// A sentence for the step's clue, if it has one, and for each of its grounds.
+fn reasons(names: Categories, clues: [Clue], made: Step) -> List<Text> {
+  proved require made.is_sayable(names.shape())
+
+  // Each ends with the numbers of just what the check found that it rests on.
+  spec first = if made.clue is none { 0 } else { 1 }
+  claim result.size == first + made.grounds.size
+  claim if made.clue is some(at) {
+    result[0] == "{capitalized(clue_clause(names, clues[at]))} (clue {at + 1})."
+  }
+
+  claim every at, ground in made.grounds {
+    result[first + at] == "{capitalized(premise(names, ground))} ({citation(ground.steps)})."
+  }
+
+  var sentences = made.grounds.map(ground => {
+    "{capitalized(premise(names, ground))} ({citation(ground.steps)})."
+  })
+
+  if made.clue is some(at) {
+    sentences.insert(0, "{capitalized(clue_clause(names, clues[at]))} (clue {at + 1}).")
+  }
+
+  sentences
+}
+
+fn citation(steps: [Size]) -> Text {
+  claim result.bytes == (if steps.size == 1 { "step " } else { "steps " }).bytes + listed(steps)
+
+  noun = if steps.size == 1 { "step" } else { "steps" }
+  "{noun} {series(steps.map(at => "{at + 1}"), "and")}"
+}
+
+// The numbers that a reader sees beside these positions, as in "1, 4 and 5".
+spec fn listed(positions: [Size]) -> [u8] {
+  last = positions.last() else return []
+  if positions.size == 1 { return signed_decimal(last + 1) }
+  earlier = positions[..positions.size - 1].map(at => signed_decimal(at + 1))
+  earlier.join(", ".bytes) + " and ".bytes + signed_decimal(last + 1)
 }
 
 fn clue_clause(names: Categories, told: Clue) -> Text {
@@ -46,12 +95,16 @@ fn clue_clause(names: Categories, told: Clue) -> Text {
   }
 }
 
-fn ground_clause(names: Categories, ground: Ground) -> Text {
+fn premise(names: Categories, ground: Ground) -> Text {
   proved require ground.finding.is_sayable(names.shape())
 
-  fact = stated(names, statement.shortest(names.shape(), ground.finding))
-  noun = if ground.steps.size == 1 { "step" } else { "steps" }
-  "{fact} ({noun} {series(ground.steps.map(at => "{at + 1}"), "and")})"
+  stated(names, statement.shortest(names.shape(), ground.finding))
+}
+
+fn conclusion(names: Categories, made: Step) -> Text {
+  proved require made.finding.is_sayable(names.shape())
+
+  stated(names, statement.plain(names.shape(), made.finding))
 }
 
 fn stated(names: Categories, said: Statement) -> Text {
@@ -103,7 +156,7 @@ fn series(words: [Text], conjunction: Str) -> Text {
   if last == 0 { words[0] } else { "{words[..last].join(", ")} {conjunction} {words[last]}" }
 }
 
-fn sentence(clause: Str) -> Text {
+fn capitalized(clause: Str) -> Text {
   first = clause.chars.first() else panic("a clause is never empty")
-  "{unicode.title_char(first)}{clause[first.utf8_size()..]}."
+  "{unicode.title_char(first)}{clause[first.utf8_size()..]}"
 }

@@ -63,3 +63,11 @@ test "a step gives its clue, its grounds and its finding" {
   expect stated(names(), statement.plain(names().shape(), crosses(place_item(0), [cara, ann])))
     == "whoever finished 1st wasn't Ann or Cara"
 }
+
+test "a step that needs more than its clue doesn't say that the clue says it" {
+  clues = [model.clue(ann, :same, red)]
+  grounds = [Ground { finding: crosses(red, [place_item(0)]), steps: [9] }]
+  expect step(names(), clues, Step { clue: 0, grounds, finding: crosses(ann, [place_item(0)]) })
+    == "Ann was in red (clue 1). The runner in red didn't finish 1st (step 10). "
+      + "So Ann didn't finish 1st."
+}
