@@ -61,7 +61,7 @@ fn row_for(names: Categories, answer: Table, place: Size) -> List<Text> {
   List.filled_by(names.all.size, category => copy names.entry(answer.item_at(category, place)))
 }
 
-pub fn Edition.text(self) -> Text {
+pub fn Edition.text(self) -> Text uses nothing {
   lists = @handout.names.all[1..].map(each => "{each.heading}: {each.entries.join(", ")}")
   table = [@handout.names.all.map(category => category.heading)] + @result_rows()
   sections = [
@@ -76,5 +76,11 @@ pub fn Edition.text(self) -> Text {
 }
 
 fn numbered(lines: [Text]) -> Text {
+  // These are the numbers that the key's sentences cite.
+  claim result.bytes
+    == range_list(0, lines.size)
+      .map(at => signed_decimal(at + 1) + ". ".bytes + lines[at].bytes)
+      .join("\n".bytes)
+
   List.filled_by(lines.size, at => "{at + 1}. {lines[at]}").join("\n")
 }

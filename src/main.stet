@@ -32,7 +32,26 @@ type Failure = bad_categories(Text) | bad_files(Text) | not_written(Text)
 
 const same_outputs = "--page and --key name the same file"
 
+// `run` is the only way to save a file.
+claim never uses files except [files.read, save]
+claim never uses save except [run]
+
 fn run(options: Options) {
+  // A run makes one edition, with the number that was asked for.
+  claim edition.make.calls.size <= 1
+  claim before edition.make(seed: seed) { options.seed is none or options.seed == seed }
+
+  // Both pages and the printed text come from it, and the key only goes to the key's file.
+  claim before save(file, svg) {
+    last edition.make returned made
+      and ((identical(options.page, some(file)) and svg == pages.puzzle(made.handout))
+        or (identical(options.key, some(file)) and svg == pages.key(made)))
+  }
+
+  claim before io.write_stdout(printed) {
+    last edition.make returned made and printed == made.text().bytes
+  }
+
   text = io.read_text(options.file.path()) catch e { fail Failure.bad_files("{e}") }
   names = categories.parse(text) catch problem { fail Failure.bad_categories(problem.text()) }
   refuse_same(options.page, options.file, "--page would overwrite the categories")

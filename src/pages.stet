@@ -17,7 +17,13 @@ const step_font = Font { size: 11.5 }
 const note_font = Font { size: 11.5, color: gray }
 const cell_font = Font { size: 13.0 }
 
-pub fn puzzle(handout: Handout) -> Text {
+pub fn puzzle(handout: Handout) -> Text uses nothing {
+  // Each clue is drawn once, in order, with the number that the key cites it by.
+  claim draw_numbered.calls.size == handout.clues.size
+  claim before draw_numbered(number: number, text: text) {
+    number == draw_numbered.calls.size + 1 and handout.clues.get(number - 1) == text
+  }
+
   names = handout.names
   subtitle = "Puzzle {handout.seed}. Use the clues to work out who finished where."
   var page = Sheet.new(handout.title, subtitle, max(staircase.width(names), table_width(names)))
@@ -38,7 +44,15 @@ pub fn puzzle(handout: Handout) -> Text {
   page.svg()
 }
 
-pub fn key(made: Edition) -> Text {
+pub fn key(made: Edition) -> Text uses nothing {
+  // The table is drawn from the result, and each step is drawn once, in order, with its number.
+  claim draw_table.calls.size == 1
+  claim before draw_table(rows: rows) { rows == made.result_rows() }
+  claim draw_numbered.calls.size == made.steps.size
+  claim before draw_numbered(number: number, text: text) {
+    number == draw_numbered.calls.size + 1 and made.steps.get(number - 1) == text
+  }
+
   names = made.handout.names
   subtitle = "The key to puzzle {made.handout.seed}."
   var page = Sheet.new(made.handout.title, subtitle, table_width(names))
