@@ -66,6 +66,7 @@ pub fn Style.runner(self, entry: Str) -> Text {
 pub fn parse(text: Str) -> Categories {
   var all = List<Category>(), headings = Set<Text>(), runners = Set<Text>()
   for at, raw in text.trim_prefix("\u{feff}").lines() {
+    // `runners` has every description so far, which is how `add` can tell that a new one differs.
     invariant all.size != 1 and are_even(all) and are_told_apart(all) and are_recorded(all, runners)
 
     line = unicode.words(raw).join(" ")
