@@ -6,6 +6,9 @@
   solver gets stuck without the clue.
 - The spec doesn't say whether "somewhere ahead" rules out "immediately ahead". Here it doesn't, as
   is usual in these puzzles, and the page tells the reader so.
+- The spec doesn't say what to do with entries that hold a clue's own words. They're accepted, though
+  shirts of "red", "blue" and "red or blue", or a runner called "in red", can give a sentence two
+  meanings. Refusing every "or", "and" and "in" would also refuse "fish and chips".
 
 ## Rules that must always hold
 1. Exactly one finishing table fits all the clues, and it's the one in the key.
@@ -14,8 +17,9 @@
    table with no guessing.
 4. A clue means just what it says. "Somewhere ahead" and "immediately ahead" are never confused, and
    no two entries are described in the same words.
-5. The readers' page has every clue and an empty grid, and gives nothing else away.
-6. The same categories and seed always make the same puzzle.
+5. The readers' page has every clue, notes on what their terms mean, and an empty grid with a box for
+   each pair of entries from different categories. It gives nothing else away.
+6. The same categories and seed always make the same puzzle, and both pages carry that number.
 
 ## Other rules that a user would notice
 - Besides the spec's three kinds of clue, a few give a pair away, as in "Ann was in red". They're
@@ -29,7 +33,7 @@
   entries, or an entry and a place, would be described alike. Case and invisible characters don't
   count in any of those.
 - `--page` and `--key` replace a file that's there, but never the categories, and the key never replaces
-  the page.
+  the page. The page is saved first, so if the key can't be written, an older key stays beside it.
 - The grid's boxes grow if a heading would otherwise be smaller than six points. A title or a single
   word that's too long for its line shrinks to fit, however small that makes it.
 - A fresh puzzle's number is below a million. `--seed` takes any number from 0 to 2^64 - 1.

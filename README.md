@@ -47,12 +47,33 @@ puzzle that passes that check (src/puzzle.stet, src/steps.stet) keeps these rule
 - Each step follows from the clue and the earlier steps that it cites, and the steps give every entry
   its place.
 
-The proofs are about numbered entries and not about words. The rest is **only tested**:
+Those are about numbered entries. These are **proved** too, and carry them toward what readers see:
+
+| What's proved | Where the proof stops |
+|-|-|
+| No two entries or places are described in exactly the same words (src/categories.stet). | Ignoring case and invisible characters is only tested, and so is that good categories are accepted. |
+| There's a wording for each checked clue and step, in order, and no others. The result's rows have each entry at its place in the proved answer (src/edition.stet). | Putting those into the printed text, and into the table's cells, is only tested. |
+| A step's sentences cite just the clue and the steps that were checked, by their numbers (src/wording.stet). | The English around the numbers is only tested. |
+| What a step says of the runners means what was checked, even where "didn't finish 3rd, 4th or 5th" becomes "finished 1st or 2nd" (src/statement.stet). | That's proved of who, which entries, and "was" or "wasn't". Turning those into English is only tested. |
+| Each clue and step is handed to the drawing code once, in order, with the number that it's cited by. The key's table is handed the result's rows (src/pages.stet). | The SVG that's drawn from them is only tested. |
+| The pages and the text of a run all come from one puzzle, which is the one that its number makes. `--page` is given the readers' page and `--key` the key (src/main.stet, src/edition.stet). | That the number is shown on both pages, that the files are saved, and that two names for one file are refused, are only tested. |
+
+The compiler also checks that making, wording and drawing a puzzle use no clock, file or outside
+randomness, so one version of the program always makes the same puzzle from the same categories and
+number. A test pins one small puzzle, to notice a change between versions.
+
+The rest is **only tested**:
 
 - That the maker finishes, and that what it makes passes the check. If it didn't pass, the program would
   stop with an error and save nothing.
 - That the definitions of a table and of each kind of clue, which the proofs use, are the right ones.
   They're compared with a model that tries every table.
-- The English, including "somewhere ahead" and "immediately ahead", and the printed result. A script
-  reads the two pages, solves them from their sentences alone, and checks each step of the key.
-- Reading the categories, drawing the pages, and that a seed repeats its puzzle.
+- The English, including "somewhere ahead" and "immediately ahead". test/reader.py reads the two pages,
+  solves them from their sentences alone, and checks each step of the key. It tries names, "in", "from",
+  "with", "who" and "whose" phrases, and entries that are in two categories, and fails on a sentence that
+  has two meanings.
+- That the readers' page explains those terms, and has no words but its headings, notes, clues and labels.
+- That the pages can be used. test/layout.py works out where everything is drawn, with Helvetica's real
+  widths. No text collides, leaves the page, or is too small or faint. Each pair of entries has one empty
+  box, in line with its labels. The readers' table is blank, and the key's has the printed result.
+- Reading the categories and the options.
