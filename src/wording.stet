@@ -95,14 +95,17 @@ fn clue_clause(names: Categories, told: Clue) -> Text {
   }
 }
 
+// The claims on these two tie a step's words to statements that mean what was checked.
 fn premise(names: Categories, ground: Ground) -> Text {
   proved require ground.finding.is_sayable(names.shape())
+  claim result == stated(names, statement.shortest(names.shape(), ground.finding))
 
   stated(names, statement.shortest(names.shape(), ground.finding))
 }
 
 fn conclusion(names: Categories, made: Step) -> Text {
   proved require made.finding.is_sayable(names.shape())
+  claim result == stated(names, statement.plain(names.shape(), made.finding))
 
   stated(names, statement.plain(names.shape(), made.finding))
 }
