@@ -1,5 +1,5 @@
 // These tests run the real main on a simulated machine.
-import server/scenarios { CommandResult, read_file, run_command }
+import server/scenarios { CommandResult, read_file, run_command, write_file }
 
 const club = "Runners: Ann, Bob, Cara\nShirts: red, blue, green\n"
 const uneven = "Runners: Ann, Bob, Cara\nShirts: red, blue\n"
@@ -52,6 +52,27 @@ test "each mistake has its message and its exit code" with scenarios {
       == CommandResult { exit_code: 2, stderr: "race: \"x\": no such file or folder\n" }
     expect run_command("club --seed -1").exit_code == 2
     expect run_command("club --title=").stderr.contains("has to be one line of text")
+  })
+}
+
+test "categories that would give a sentence two meanings are refused" with scenarios {
+  (text, sentence) = each(
+    ("Runners: Ann, Bob, Cara\nShirts: red, blue, red or blue", "Ann was in red or blue"),
+    ("Runners: Ann, in red\nShirts: red, blue", "Ann was in red"),
+    ("Pairs: Al, Al and Bo, Bo and Cy, Cy", "Al and Bo and Cy finished next to each other"),
+    ("Runners: Ian, ıan", "Ian finished 1st"),
+  )
+  with_tool(() => {
+    write_file("odd", text)
+    message = "race: \"{sentence}\" would have two meanings, so reword an entry or a phrase\n"
+    expect run_command("odd") == CommandResult { exit_code: 1, stderr: message }
+  })
+}
+
+test "an entry may hold \"and\" or \"or\" if it can only be read one way" with scenarios {
+  with_tool(() => {
+    write_file("odd", "Runners: Ann, Bob, Cara\nShirts: red, red and white, white or cream")
+    expect run_command("odd").exit_code == 0
   })
 }
 
