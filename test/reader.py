@@ -6,6 +6,7 @@ key against just what that sentence cites. A sentence that could be read in two 
 """
 import itertools
 import os
+import random
 import re
 import subprocess
 import xml.etree.ElementTree as xml
@@ -46,25 +47,26 @@ PLACES = [("Place", place) for place in PLACE.entries]
 
 # A statement is some items, and a test of their places.
 ORDERINGS = [
-    ("(.*) finished somewhere ahead of (.*)", lambda a, b: a < b),
-    ("(.*) finished immediately ahead of (.*)", lambda a, b: a + 1 == b),
+    (" finished somewhere ahead of ", lambda a, b: a < b),
+    (" finished immediately ahead of ", lambda a, b: a + 1 == b),
 ]
 NEXT_TO = " finished next to each other"
 
 
 def cuts(words, separator):
     """Each way to cut the words in two at the separator."""
-    return [(words[: found.start()], words[found.end() :]) for found in re.finditer(separator, words)]
+    starts = [at for at in range(len(words)) if words.startswith(separator, at)]
+    return [(words[:at], words[at + len(separator) :]) for at in starts]
 
 
 def choices_in(words, form, within):
-    """The one or more items that the words list in this form, or None."""
+    """Yields each list of one or more items that the words could be, in this form."""
     before, after = form.split("*")
     if match := re.fullmatch(f"{re.escape(before)}(.*){re.escape(after)}", words):
-        entries = re.split(", | or ", match[1])
-        if all(entry in within.entries for entry in entries):
-            return [(within.heading(), entry) for entry in entries]
-    return None
+        lists = [[*earlier.split(", "), last] for earlier, last in cuts(match[1], " or ")]
+        for entries in [[match[1]], *lists]:
+            if all(entry in within.entries for entry in entries):
+                yield [(within.heading(), entry) for entry in entries]
 
 
 def runners_in(words, categories):
@@ -83,9 +85,9 @@ def readings(words, categories):
     def pairs(first, second):
         return itertools.product(runners_in(first, categories), runners_in(second, categories))
 
-    for pattern, test in ORDERINGS:
-        if match := re.fullmatch(pattern, words):
-            yield from ((pair, test) for pair in pairs(*match.groups()))
+    for verb, test in ORDERINGS:
+        for halves in cuts(words, verb):
+            yield from ((pair, test) for pair in pairs(*halves))
 
     if words.endswith(NEXT_TO):
         for halves in cuts(words.removesuffix(NEXT_TO), " and "):
@@ -99,7 +101,7 @@ def readings(words, categories):
         (" didn't finish ", lambda place, *others: place not in others, [("*", PLACE)]),
     ]:
         for (who, what), (form, within) in itertools.product(cuts(words, verb), objects):
-            if choices := choices_in(what, form, within):
+            for choices in choices_in(what, form, within):
                 yield from (([subject, *choices], test) for subject in runners_in(who, categories))
 
 
@@ -190,13 +192,21 @@ def check_printed(printed, heading, sentences):
     assert [line for line in lines if line[0].isdigit()] == numbered, f"{heading} differs from the page"
 
 
-def check_puzzle(runners, categories, seed):
-    chosen = [each._replace(entries=each.entries[:runners]) for each in categories]
+def run(categories, seed):
+    print(f"{[(each.label, each.entries) for each in categories]}, seed {seed}", flush=True)
     with open("club.txt", "w", encoding="utf-8") as file:
-        file.writelines(f"{each.label}: {', '.join(each.entries)}\n" for each in chosen)
+        file.writelines(f"{each.label}: {', '.join(each.entries)}\n" for each in categories)
 
     options = ["--seed", str(seed), "--page", "page.svg", "--key", "key.svg"]
-    printed = subprocess.check_output([os.environ["PROGRAM"], "club.txt", *options], encoding="utf-8")
+    command = [os.environ["PROGRAM"], "club.txt", *options]
+    return subprocess.run(command, capture_output=True, encoding="utf-8")
+
+
+def check_puzzle(runners, categories, seed):
+    chosen = [each._replace(entries=each.entries[:runners]) for each in categories]
+    made = run(chosen, seed)
+    assert made.returncode == 0, made.stderr
+    printed = made.stdout
     check_printed(printed, "CLUES", paragraphs("page.svg", "clue"))
     check_printed(printed, "KEY", paragraphs("key.svg", "step"))
 
@@ -223,6 +233,30 @@ def check_puzzle(runners, categories, seed):
     assert not has_another_table(findings), "the key stops early"
 
 
+def confusing(rng, runners):
+    """Some categories whose entries are made of one another and of the clues' own words."""
+    words = ["x", "y", "z", "Ian", "ıan"]
+    forms = ["{}"] * 6 + ["{} or {}", "{} and {}", "in {}", "from {}", "{} was {}", "{} hat"]
+    drawn = []
+    for each in [RUNNERS, *rng.sample([SHIRTS, TOWNS, COACHES, HATS], 2)]:
+        entries = set()
+        while len(entries) < runners:
+            entries.add(rng.choice(forms).format(*rng.sample(words, 2)))
+        drawn.append(each._replace(entries=sorted(entries)))
+    return drawn
+
+
+def check_clear_or_refused(categories):
+    """Either its puzzles read one way, or it's refused with a sentence that really reads two ways."""
+    refusal = re.match('race: "(.*)" would have two meanings', run(categories, 0).stderr)
+    if refusal:
+        assert len(list(readings(refusal[1], categories))) > 1, f"{refusal[1]}: has one meaning"
+    else:
+        for seed in range(3):
+            check_puzzle(len(categories[0].entries), categories, seed)
+    return bool(refusal)
+
+
 for runners, categories, puzzles in [
     (2, [RUNNERS, SHIRTS, TOWNS], 5),
     (3, [RUNNERS, SHIRTS, TOWNS, PETS], 10),
@@ -236,5 +270,7 @@ for runners, categories, puzzles in [
     (6, [RUNNERS, COACHES], 5),
 ]:
     for seed in range(puzzles):
-        print(f"{runners} runners, {[each.label for each in categories]}, seed {seed}", flush=True)
         check_puzzle(runners, categories, seed)
+
+refusals = [check_clear_or_refused(confusing(random.Random(seed), 4)) for seed in range(150)]
+assert 30 < sum(refusals) < 120, f"{sum(refusals)} were refused, so one side is barely tried"
