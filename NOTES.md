@@ -6,9 +6,6 @@
   solver gets stuck without the clue.
 - The spec doesn't say whether "somewhere ahead" rules out "immediately ahead". Here it doesn't, as
   is usual in these puzzles, and the page tells the reader so.
-- The spec doesn't say what to do with entries that hold a clue's own words. They're accepted, though
-  shirts of "red", "blue" and "red or blue", or a runner called "in red", can give a sentence two
-  meanings. Refusing every "or", "and" and "in" would also refuse "fish and chips".
 
 ## Rules that must always hold
 1. Exactly one finishing table fits all the clues, and it's the one in the key.
@@ -32,6 +29,8 @@
 - Categories are refused if two have the same heading, if one is called Place or Places, or if two
   entries, or an entry and a place, would be described alike. Case and invisible characters don't
   count in any of those.
+- They're also refused if a sentence could have two meanings, as with shirts of "red", "blue" and "red
+  or blue". An entry such as "red and white" or "fish and chips" is otherwise fine.
 - `--page` and `--key` replace a file that's there, but never the categories, and the key never replaces
   the page. The page is saved first, so if the key can't be written, an older key stays beside it.
 - The grid's boxes grow if a heading would otherwise be smaller than six points. A title or a single

@@ -207,7 +207,7 @@ spec fn are_recorded(all: [Category], runners: Set<Text>) -> Bool {
 }
 
 // Leaves out the differences that a reader can't rely on: case, and characters that don't show.
-fn as_read(words: Str) -> Text {
+pub fn as_read(words: Str) -> Text {
   var shown = ""
   for c in words.chars {
     // Tags are invisible themselves, but they tell England's flag from Scotland's.

@@ -4,6 +4,7 @@ import system
 import ./categories
 import ./edition
 import ./pages
+import ./wording
 
 // A seed that's picked for the editor is short enough to print on the page and type again.
 const fresh_seeds = 1_000_000
@@ -41,6 +42,9 @@ fn run(options: Options) {
   claim edition.make.calls.size <= 1
   claim before edition.make(seed: seed) { options.seed is none or options.seed == seed }
 
+  // Its categories have been searched for a sentence with two meanings.
+  claim before edition.make(names: chosen) { wording.double_meaning(chosen) is none }
+
   // Both pages and the printed text come from it, and the key only goes to the key's file.
   claim before save(file, svg) {
     last edition.make returned made
@@ -54,6 +58,11 @@ fn run(options: Options) {
 
   text = io.read_text(options.file.path()) catch e { fail Failure.bad_files("{e}") }
   names = categories.parse(text) catch problem { fail Failure.bad_categories(problem.text()) }
+  if wording.double_meaning(names) is some(sentence) {
+    advice = "so reword an entry or a phrase"
+    fail Failure.bad_categories("\"{sentence}\" would have two meanings, {advice}")
+  }
+
   refuse_same(options.page, options.file, "--page would overwrite the categories")
   refuse_same(options.key, options.file, "--key would overwrite the categories")
   refuse_same(options.key, options.page, same_outputs)

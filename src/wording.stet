@@ -1,7 +1,7 @@
 // Puts clues and steps into plain English.
 import unicode
 import ./categories { Categories }
-import ./race { Clue, Item }
+import ./race { Clue, Item, Relation, places_category }
 import ./statement { Statement }
 import ./steps { Ground, Step }
 
@@ -17,6 +17,49 @@ pub const key_convention =
   "A tick also crosses out the rest of its row and column in that block of the grid."
 
 pub fn clue(names: Categories, told: Clue) -> Text { "{capitalized(clue_clause(names, told))}." }
+
+// A sentence that a reader could take in two ways, as "Ann was in red or blue" if those are three
+// shirts. There's none for most categories, even if their entries hold "and" or "or".
+pub fn double_meaning(names: Categories) -> Text? {
+  var seen = Set<Text>()
+  for clause in possible_clauses(names) {
+    sentence = capitalized(clause)
+    if not seen.add(categories.as_read(sentence)) { return sentence }
+  }
+
+  none
+}
+
+// One clause for each thing that a reader might expect to be told.
+fn possible_clauses(names: Categories) -> List<Text> {
+  shape = names.shape()
+  (entries, places) = (shape.entries(), shape.items_in(places_category))
+  (subjects, items) = (entries + places, places + entries)
+  var clauses = List<Text>()
+  for was in [true, false] {
+    for subject in subjects {
+      for other in items { clauses.push(says_of(names, subject, [other], was)) }
+    }
+
+    // A list reads the same after any runner, and a longer one only adds commas, which no entry
+    // has.
+    for first in items {
+      for second in shape.items_in(first.category) {
+        clauses.push(says_of(names, entries[0], [first, second], was))
+      }
+    }
+  }
+
+  for relation in Relation.all.filter(each => each is not :same | :different) {
+    for first in entries {
+      for second in entries {
+        clauses.push(clue_clause(names, Clue { first, relation, second }))
+      }
+    }
+  }
+
+  clauses
+}
 
 // A step's reasons, each with where it comes from, and then what follows from them.
 pub fn step(names: Categories, clues: [Clue], made: Step) -> Text {
@@ -117,9 +160,14 @@ fn stated(names: Categories, said: Statement) -> Text {
 // Says that the subject was one of `others`, or none of them. They're all in one category.
 fn says(names: Categories, subject: Item, others: [Item], was: Bool) -> Text {
   if others is [other] and reads_better_first(names, other, than: subject) {
-    return says(names, other, [subject], was)
+    says_of(names, other, [subject], was)
+  } else {
+    says_of(names, subject, others, was)
   }
+}
 
+// The same, but always with the subject first.
+fn says_of(names: Categories, subject: Item, others: [Item], was: Bool) -> Text {
   who = runner(names, subject)
   choices = series(others.map(item => copy names.entry(item)), "or")
   verb = if was { "was" } else { "wasn't" }
