@@ -81,6 +81,19 @@ test "flags that differ only in their tags are different entries" {
   expect problem_in("Countries: {england}, {wales}") == "none"
 }
 
+test "a heading or a phrase may hold a colon or more parentheses, inside its parentheses" {
+  expect runner_under("Best time (h:mm)") == "the runner whose best time (h:mm) was red"
+  expect runner_under("Starts (who set off at 9:*)") == "the runner who set off at 9:red"
+  expect runner_under("Shoes (in size * (UK))") == "the runner in size red (UK)"
+  expect runner_under("Hats (in a (muddy) * hat)") == "the runner in a (muddy) red hat"
+}
+
+test "a phrase that is left open, or comes too early, is refused" {
+  expect problem_in("Hats (in *: red, blue") == "line 1: a ( has no ) before the colon"
+  expect problem_in("Hats (in *) (2026): red, blue")
+    == "line 1: a phrase has to come last, just before the colon"
+}
+
 test "any text is read or refused" (label: Text, list: Text) {
   read = parse("{label}:{list},x") catch _ { return }
   expect read.all.all(category => category.entries.size == read.shape().runners)
