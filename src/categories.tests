@@ -94,6 +94,30 @@ test "a phrase that is left open, or comes too early, is refused" {
     == "line 1: a phrase has to come last, just before the colon"
 }
 
+// Something that an editor might write in a heading or a phrase.
+table Remark | text: Str {
+  word       | "best"
+  aside      | "(UK)"
+  unit       | "(h:mm)"
+  nested     | "(men (over 40): road)"
+}
+
+fn written(remarks: [Remark]) -> Text { remarks.map(remark => " {remark.text}").join("") }
+
+test "a label is read back as it was written" (
+  heading: [Remark],
+  before: [Remark],
+  after: [Remark],
+) {
+  entries: List<Text> = ["9:05 (PB)", "*"]
+  plain = Category { heading: "Kit{written(heading)}", style: :name, entries }
+  expect parse("{plain.heading}: 9:05 (PB), *").all[1] == plain
+
+  (start, end) = ("at{written(before)} 9:", written(after))
+  expect parse("{plain.heading} ({start}*{end}): 9:05 (PB), *").all[1]
+    == Category { ..plain, style: :phrase(start, end) }
+}
+
 test "any text is read or refused" (label: Text, list: Text) {
   read = parse("{label}:{list},x") catch _ { return }
   expect read.all.all(category => category.entries.size == read.shape().runners)
