@@ -26,6 +26,7 @@
   same row or column.
 - A race needs at least two runners. An entry can't hold a comma or a control character.
 - Blank lines and lines that begin with # are skipped, and each run of whitespace becomes one space.
+- A line's list starts at its first colon that isn't in parentheses. A phrase comes just before that colon.
 - Categories are refused if two have the same heading, if one is called Place or Places, or if two
   entries, or an entry and a place, would be described alike. Case and invisible characters don't
   count in any of those.

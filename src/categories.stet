@@ -100,10 +100,7 @@ pub fn is_printable(text: Str) -> Bool {
 
 fn parse_line(line: Str, is_first: Bool) -> Category {
   if not is_printable(line) { refuse("there's a character that can't be printed") }
-  (label, some(list)) = line.cut(':')
-    else refuse("expected a heading, a colon and a list, as in \"Runners: Ann, Bob, Cara\"")
-
-  (heading, phrase) = split_label(label.trim())
+  (heading, phrase, list) = split_line(line)
   if unicode.display_width(heading) == 0 { refuse("the heading is missing") }
 
   entries: List<Text> = list.split(',').map(entry => copy entry.trim())
@@ -116,15 +113,30 @@ fn parse_line(line: Str, is_first: Bool) -> Category {
   Category { heading, style, entries }
 }
 
-// Splits off a phrase in parentheses. Without a *, as in "Age (years)", they're part of the
+// Splits a line into its heading, any phrase, and its list. Parentheses hold a phrase if there's
+// a * in them. Otherwise, as in "Best time (h:mm)", they and all that they hold are part of the
 // heading.
-fn split_label(label: Str) -> (Str, Str?) {
-  (heading, rest) = label.cut_last('(')
-  if rest is some(inside) and inside.strip_suffix(")") is some(phrase) and phrase.contains("*") {
-    return (heading.trim(), phrase.trim())
+fn split_line(line: Str) -> (Str, Str?, Str) {
+  var depth = 0, opened: Size = 0
+  for at, byte in line.bytes {
+    match byte {
+      ':' if depth == 0 => return (line[..at].trim(), none, line[at + 1..])
+      '(' => {
+        if depth == 0 { opened = at }
+        depth += 1
+      }
+      ')' if depth == 1 and line[opened..at].contains("*") => {
+        list = line[at + 1..].trim().strip_prefix(":")
+          else refuse("a phrase has to come last, just before the colon")
+        return (line[..opened].trim(), line[opened + 1..at].trim(), list)
+      }
+      ')' if depth > 0 => depth -= 1
+      else => {}
+    }
   }
 
-  (label, none)
+  if depth > 0 { refuse("a ( has no ) before the colon") }
+  refuse("expected a heading, a colon and a list, as in \"Runners: Ann, Bob, Cara\"")
 }
 
 fn parse_phrase(phrase: Str) -> Style {
