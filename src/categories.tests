@@ -118,6 +118,11 @@ test "a label is read back as it was written" (
     == Category { ..plain, style: :phrase(start, end) }
 }
 
+test "a file whose lines end in CR has a category on each" {
+  expect parse("Runners: Ann, Bob\rShirts: red, blue\r").shape()
+    == Shape { runners: 2, categories: 3 }
+}
+
 test "any text is read or refused" (label: Text, list: Text) {
   read = parse("{label}:{list},x") catch _ { return }
   expect read.all.all(category => category.entries.size == read.shape().runners)
