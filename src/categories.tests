@@ -123,6 +123,25 @@ test "a file whose lines end in CR has a category on each" {
     == Shape { runners: 2, categories: 3 }
 }
 
+// Each way that Unicode has to end a line.
+const line_ends: List<Text> = [
+  "\n",
+  "\r\n",
+  "\r",
+  "\u{b}",
+  "\u{c}",
+  "\u{85}",
+  "\u{2028}",
+  "\u{2029}",
+]
+
+test "lines are read and counted alike, however each one ends" {
+  (first, second) = (each(line_ends), each(line_ends))
+  text = "Runners: Ann, Bob{first}# note{second}Shirts: red, blue{first} {second}"
+  expect parse(text).all == parse("Runners: Ann, Bob\nShirts: red, blue").all
+  expect problem_in("{text}Pets: cat,") == "line 5: an entry is blank"
+}
+
 test "any text is read or refused" (label: Text, list: Text) {
   read = parse("{label}:{list},x") catch _ { return }
   expect read.all.all(category => category.entries.size == read.shape().runners)
