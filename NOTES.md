@@ -25,7 +25,8 @@
 - The key leaves out marks that the result doesn't depend on. A step may cite a tick for a cross in the
   same row or column.
 - A race needs at least two runners. An entry can't hold a comma or a control character.
-- Blank lines and lines that begin with # are skipped, and each run of whitespace becomes one space.
+- Any kind of line break ends a line. Blank lines and lines that begin with # are skipped, and each run
+  of other whitespace becomes one space.
 - A line's list starts at its first colon that isn't in parentheses. A phrase comes just before that colon.
 - Categories are refused if two have the same heading, if one is called Place or Places, or if two
   entries, or an entry and a place, would be described alike. Case and invisible characters don't

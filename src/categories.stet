@@ -65,7 +65,7 @@ pub fn Style.runner(self, entry: Str) -> Text {
 
 pub fn parse(text: Str) -> Categories {
   var all = List<Category>(), headings = Set<Text>(), runners = Set<Text>()
-  for at, raw in text.trim_prefix("\u{feff}").lines() {
+  for at, raw in lines_of(text) {
     // `runners` has every description so far, which is how `add` can tell that a new one differs.
     invariant all.size != 1 and are_even(all) and are_told_apart(all) and are_recorded(all, runners)
 
@@ -87,6 +87,14 @@ pub fn parse(text: Str) -> Categories {
   }
 
   Categories { all }
+}
+
+// Spreadsheets and word processors end lines in more ways than the two that `Str.lines` knows.
+fn lines_of(text: Str) -> List<Text> {
+  plain = text.trim_prefix("\u{feff}").replace("\r\n", "\n")
+  unicode
+    .split_where(plain, c => c is '\n'..='\r' | '\u{85}' | '\u{2028}' | '\u{2029}')
+    .map(line => copy line)
 }
 
 data Mistake { message: Text }
