@@ -142,6 +142,10 @@ test "lines are read and counted alike, however each one ends" {
   expect problem_in("{text}Pets: cat,") == "line 5: an entry is blank"
 }
 
+test "a club's colors aren't where a runner is from" {
+  expect runner_under("Club colours") == "the runner whose club colour was red"
+}
+
 test "any text is read or refused" (label: Text, list: Text) {
   read = parse("{label}:{list},x") catch _ { return }
   expect read.all.all(category => category.entries.size == read.shape().runners)
