@@ -146,6 +146,19 @@ test "a club's colors aren't where a runner is from" {
   expect runner_under("Club colours") == "the runner whose club colour was red"
 }
 
+test "the color of anything is worn or is called a color, wherever its line is" {
+  owner = each("Runner", "Name", "Shirt", "Vest", "Home town", "City", "Country", "Club", "Hat")
+  color = each("color", "colour")
+  earlier = each("", "Runners: Ann, Bob\n")
+  read = parse("{earlier}{owner} {color}{each("", "s")}: red, blue").all
+  expect read[read.size - 1].style
+    == if owner is "Shirt" | "Vest" {
+      :phrase("in ", "")
+    } else {
+      :phrase("whose {owner.lower_ascii()} {color} was ", "")
+    }
+}
+
 test "any text is read or refused" (label: Text, list: Text) {
   read = parse("{label}:{list},x") catch _ { return }
   expect read.all.all(category => category.entries.size == read.shape().runners)
