@@ -30,8 +30,8 @@ Put one on each line, all with the same number of entries. The finishing places 
 
 Names, shirts and hometowns are worded for you, as "Ann", "the runner in red" and "the runner from Bath".
 A heading that it doesn't know, such as Pets, gives "the runner whose pet was …", or plain names if it's
-the first. To choose the words, add a phrase in parentheses, with `*` for the entry. `(*)` alone means
-that the entries are names. examples/fell-race.txt has more phrases.
+the first and isn't about colors. To choose the words, add a phrase in parentheses, with `*` for the
+entry. `(*)` alone means that the entries are names. examples/fell-race.txt has more phrases.
 
 Five runners in three categories make about 12 clues and fill about an A4 page. Larger puzzles make a
 larger page. There's no limit on size, but time grows quickly: ten runners in five categories take about

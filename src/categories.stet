@@ -155,13 +155,18 @@ fn parse_phrase(phrase: Str) -> Style {
 
 fn guess_style(heading: Str, is_first: Bool) -> Style {
   noun = singular(unicode.lower(heading))
-  match noun.trim_suffix(" color").trim_suffix(" colour") {
+  colored = noun.strip_suffix(" color") else noun.strip_suffix(" colour")
+  match noun {
+    _ if is_worn(colored else noun) => :phrase("in ", "")
     "runner" | "name" => :name
-    "shirt" | "t-shirt" | "vest" | "singlet" | "jersey" | "color" | "colour" => :phrase("in ", "")
     "hometown" | "home town" | "town" | "city" | "village" | "country" | "club" =>
       :phrase("from ", "")
-    else => if is_first { :name } else { :phrase("whose {noun} was ", "") }
+    else => if is_first and colored is none { :name } else { :phrase("whose {noun} was ", "") }
   }
+}
+
+fn is_worn(noun: Str) -> Bool {
+  noun is "shirt" | "t-shirt" | "vest" | "singlet" | "jersey" | "color" | "colour"
 }
 
 // Only knows regular plurals. For any other heading, the editor can give a phrase.
