@@ -159,6 +159,11 @@ test "the color of anything is worn or is called a color, wherever its line is" 
     }
 }
 
+test "a heading's singular is spelled right" {
+  expect runner_under("Companies") == "the runner whose company was red"
+  expect runner_under("Ties") == "the runner whose tie was red"
+}
+
 test "any text is read or refused" (label: Text, list: Text) {
   read = parse("{label}:{list},x") catch _ { return }
   expect read.all.all(category => category.entries.size == read.shape().runners)
