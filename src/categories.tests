@@ -164,6 +164,26 @@ test "a heading's singular is spelled right" {
   expect runner_under("Ties") == "the runner whose tie was red"
 }
 
+// Things that a club might list for each runner, with plurals of every regular kind.
+const nouns: List<(Text, Text)> = [
+  "age/ages bib/bibs course/courses relay/relays time/times trainer/trainers shoe/shoes",
+  "box/boxes class/classes coach/coaches dish/dishes sandwich/sandwiches watch/watches",
+  "bus/buses headache/headaches moustache/moustaches quiche/quiches series/series",
+  "buddy/buddies charity/charities company/companies county/counties family/families",
+  "hobby/hobbies injury/injuries lolly/lollies puppy/puppies strategy/strategies trophy/trophies",
+  "beanie/beanies brownie/brownies calorie/calories cookie/cookies hoodie/hoodies movie/movies",
+  "pie/pies selfie/selfies smoothie/smoothies tie/ties",
+  "canoe/canoes hero/heroes logo/logos motto/mottoes photo/photos potato/potatoes",
+].join(" ")
+  .words()
+  .map(pair => (copy pair.cut('/').0, copy (pair.cut('/').1 else "")))
+
+test "a clue has the singular, whether the heading does or not" {
+  (one, many) = each(nouns)
+  start = each("", "best ", "post-")
+  expect runner_under("{start}{each(one, many)}") == "the runner whose {start}{one} was red"
+}
+
 test "any text is read or refused" (label: Text, list: Text) {
   read = parse("{label}:{list},x") catch _ { return }
   expect read.all.all(category => category.entries.size == read.shape().runners)
