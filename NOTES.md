@@ -28,6 +28,8 @@
 - Any kind of line break ends a line. Blank lines and lines that begin with # are skipped, and each run
   of other whitespace becomes one space.
 - A line's list starts at its first colon that isn't in parentheses. A phrase comes just before that colon.
+- A heading's singular is guessed from its ending and put in lower case, so "Calves" or "Pairs of shoes"
+  comes out wrong. The editor can write the singular, or give a phrase.
 - Categories are refused if two have the same heading, if one is called Place or Places, or if two
   entries, or an entry and a place, would be described alike. Case and invisible characters don't
   count in any of those.

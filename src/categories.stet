@@ -169,18 +169,27 @@ fn is_worn(noun: Str) -> Bool {
   noun is "shirt" | "t-shirt" | "vest" | "singlet" | "jersey" | "color" | "colour"
 }
 
-// Only knows regular plurals. For any other heading, the editor can give a phrase.
+// Their plurals look like those of "puppy", "watch" and "hero", but only lose the s.
+const ending_in_e: List<Text> = [
+  "auntie beanie bootie brownie budgie calorie collie cookie freebie goalie goodie hoodie magpie",
+  "movie onesie pie rookie sarnie selfie smoothie sweetie tie veggie zombie",
+  "ache brioche headache moustache mustache quiche canoe oboe shoe toe",
+].join(" ")
+  .words()
+  .map(word => copy word)
+
+// Only knows regular plurals. For any other heading, the editor can write the singular.
 fn singular(noun: Str) -> Text {
-  if ["ss", "us", "is"].any(ending => noun.ends_with(ending)) { return noun }
-  if ["ches", "shes", "sses", "xes"].any(ending => noun.ends_with(ending)) {
+  if ["ss", "us", "is", "series", "species"].any(ending => noun.ends_with(ending)) { return noun }
+
+  stem = noun.trim_suffix("s")
+  last_word = unicode.split_suffix_where(stem, c => unicode.is_letter(c)).1
+  if ending_in_e.has(last_word) { return stem }
+  if ["ches", "shes", "sses", "xes", "oes", "buses"].any(ending => noun.ends_with(ending)) {
     return noun.trim_suffix("es")
   }
 
-  if ["ries", "ties", "bies"].any(ending => noun.ends_with(ending)) {
-    return "{noun.trim_suffix("ies")}y"
-  }
-
-  noun.trim_suffix("s")
+  if noun.strip_suffix("ies") is some(start) { "{start}y" } else { stem }
 }
 
 // Checks a category against the earlier ones, and records its heading.
