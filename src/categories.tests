@@ -184,6 +184,10 @@ test "a clue has the singular, whether the heading does or not" {
   expect runner_under("{start}{each(one, many)}") == "the runner whose {start}{one} was red"
 }
 
+test "invisible characters with a space between them are blank" {
+  expect problem_in("Runners: Ann, \u{200b} \u{200b}") == "line 1: an entry is blank"
+}
+
 test "any text is read or refused" (label: Text, list: Text) {
   read = parse("{label}:{list},x") catch _ { return }
   expect read.all.all(category => category.entries.size == read.shape().runners)
