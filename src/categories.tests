@@ -188,6 +188,13 @@ test "invisible characters with a space between them are blank" {
   expect problem_in("Runners: Ann, \u{200b} \u{200b}") == "line 1: an entry is blank"
 }
 
+test "whatever shows nothing is blank, as an entry or a heading" {
+  unseen: List<Text> = ["", "\u{ad}", "\u{200b}", "\u{2060}", "\u{3164}", "\u{fe0f}", "\u{e0067}"]
+  blank = "{each(unseen)}{each("", " ", "\u{a0}")}{each(unseen)}"
+  expect problem_in("Runners: Ann, {blank}") == "line 1: an entry is blank"
+  expect problem_in("{blank}: Ann, Bob") == "line 1: the heading is missing"
+}
+
 test "any text is read or refused" (label: Text, list: Text) {
   read = parse("{label}:{list},x") catch _ { return }
   expect read.all.all(category => category.entries.size == read.shape().runners)
