@@ -106,13 +106,17 @@ pub fn is_printable(text: Str) -> Bool {
   not text.chars.any(c => c.is_unsafe_to_print() or c is '\u{fffe}' | '\u{ffff}')
 }
 
+pub fn shows_nothing(text: Str) -> Bool {
+  text.chars.all(c => c.is_space() or unicode.is_default_ignorable(c) or unicode.char_width(c) == 0)
+}
+
 fn parse_line(line: Str, is_first: Bool) -> Category {
   if not is_printable(line) { refuse("there's a character that can't be printed") }
   (heading, phrase, list) = split_line(line)
-  if unicode.display_width(heading) == 0 { refuse("the heading is missing") }
+  if shows_nothing(heading) { refuse("the heading is missing") }
 
   entries: List<Text> = list.split(',').map(entry => copy entry.trim())
-  if entries.any(entry => unicode.display_width(entry) == 0) { refuse("an entry is blank") }
+  if entries.any(entry => shows_nothing(entry)) { refuse("an entry is blank") }
   if entries.size < 2 {
     refuse("a race needs two or more runners, so list two or more entries")
   }

@@ -10,7 +10,8 @@ import ./wording
 const fresh_seeds = 1_000_000
 
 type Title = Text
-  where not it.is_blank() and categories.is_printable(it), "has to be one line of text"
+  where not categories.shows_nothing(it) and categories.is_printable(it),
+    "has to be one line of text"
 
 // Invents a race, and prints a logic puzzle about it, with its result and its key.
 data Options {

@@ -52,6 +52,7 @@ test "each mistake has its message and its exit code" with scenarios {
       == CommandResult { exit_code: 2, stderr: "race: \"x\": no such file or folder\n" }
     expect run_command("club --seed -1").exit_code == 2
     expect run_command("club --title=").stderr.contains("has to be one line of text")
+    expect run_command("club --title=\u{ad}").stderr.contains("has to be one line of text")
   })
 }
 
