@@ -195,6 +195,11 @@ test "whatever shows nothing is blank, as an entry or a heading" {
   expect problem_in("{blank}: Ann, Bob") == "line 1: the heading is missing"
 }
 
+test "a runner can't be named like a place" {
+  expect problem_in("Waves: 1st, 2nd\nRunners: Ann, Bob")
+    == "line 1: \"1st\" would be taken for a finishing place, so give this category a phrase"
+}
+
 test "any text is read or refused" (label: Text, list: Text) {
   read = parse("{label}:{list},x") catch _ { return }
   expect read.all.all(category => category.entries.size == read.shape().runners)
