@@ -200,6 +200,16 @@ test "a runner can't be named like a place" {
     == "line 1: \"1st\" would be taken for a finishing place, so give this category a phrase"
 }
 
+test "a place's name is only an entry if a phrase says what else it means" {
+  entry = each("1st", "2ND", "3r\u{ad}d")
+  list = each("{entry}, Ann, Bob", "Ann, Bob, {entry}")
+  earlier = "Shirts: red, blue, green\n"
+  as_names = each("Waves", "Runners", "{earlier}Names", "{earlier}Waves (*)")
+  expect problem_in("{as_names}: {list}")
+    .contains("\"{entry}\" would be taken for a finishing place")
+  expect problem_in("{each("{earlier}Waves", "Waves (in the * wave)")}: {list}") == "none"
+}
+
 test "any text is read or refused" (label: Text, list: Text) {
   read = parse("{label}:{list},x") catch _ { return }
   expect read.all.all(category => category.entries.size == read.shape().runners)
