@@ -34,7 +34,8 @@
   entries, or an entry and a place, would be described alike. Case and invisible characters don't
   count in any of those.
 - They're also refused if a sentence could have two meanings, as with shirts of "red", "blue" and "red
-  or blue". An entry such as "red and white" or "fish and chips" is otherwise fine.
+  or blue". An entry such as "red and white" or "fish and chips" is otherwise fine. An entry such as "2nd"
+  is refused as a name, but not in a phrase.
 - `--page` and `--key` replace a file that's there, but never the categories, and the key never replaces
   the page. The page is saved first, so if the key can't be written, an older key stays beside it.
 - The grid's boxes grow if a heading would otherwise be smaller than six points. A title or a single

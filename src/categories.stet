@@ -75,7 +75,7 @@ pub fn parse(text: Str) -> Categories {
     {
       category = parse_line(line, is_first: all.is_empty())
       if all.is_empty() { add(places(category.entries.size), edit all, edit runners) }
-      check_fits(category, all[places_category].entries.size, edit headings)
+      check_fits(category, all[places_category].entries, edit headings)
       add(category, edit all, edit runners)
     } catch Mistake { message } {
       fail Problem { line: at + 1, message }
@@ -197,9 +197,15 @@ fn singular(noun: Str) -> Text {
 }
 
 // Checks a category against the earlier ones, and records its heading.
-fn check_fits(category: Category, count: Size, edit headings: Set<Text>) {
+fn check_fits(category: Category, place_names: [Text], edit headings: Set<Text>) {
+  count = place_names.size
   if category.entries.size != count {
     refuse("there are {category.entries.size} entries here, but {count} in the first category")
+  }
+
+  if category.style is :name
+      and category.entries.first_where(entry => place_names.has(as_read(entry))) is some(entry) {
+    refuse("\"{entry}\" would be taken for a finishing place, so give this category a phrase")
   }
 
   heading = as_read(category.heading)
