@@ -184,11 +184,13 @@ const ending_in_e: List<Text> = [
 
 // Only knows regular plurals. For any other heading, the editor can write the singular.
 fn singular(noun: Str) -> Text {
-  if ["ss", "us", "is", "series", "species"].any(ending => noun.ends_with(ending)) { return noun }
+  last_word = unicode.split_suffix_where(noun, c => unicode.is_letter(c)).1
+  if last_word is "series" | "species" or ["ss", "us", "is"].any(ending => noun.ends_with(ending)) {
+    return noun
+  }
 
   stem = noun.trim_suffix("s")
-  last_word = unicode.split_suffix_where(stem, c => unicode.is_letter(c)).1
-  if ending_in_e.has(last_word) { return stem }
+  if ending_in_e.has(last_word.trim_suffix("s")) { return stem }
   if ["ches", "shes", "sses", "xes", "oes", "buses"].any(ending => noun.ends_with(ending)) {
     return noun.trim_suffix("es")
   }

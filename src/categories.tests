@@ -170,9 +170,9 @@ const nouns: List<(Text, Text)> = [
   "box/boxes class/classes coach/coaches dish/dishes sandwich/sandwiches watch/watches",
   "bus/buses headache/headaches moustache/moustaches quiche/quiches series/series",
   "buddy/buddies charity/charities company/companies county/counties family/families",
-  "hobby/hobbies injury/injuries lolly/lollies puppy/puppies strategy/strategies trophy/trophies",
+  "hobby/hobbies injury/injuries lolly/lollies nursery/nurseries puppy/puppies trophy/trophies",
   "beanie/beanies brownie/brownies calorie/calories cookie/cookies hoodie/hoodies movie/movies",
-  "pie/pies selfie/selfies smoothie/smoothies tie/ties",
+  "strategy/strategies pie/pies selfie/selfies smoothie/smoothies tie/ties",
   "canoe/canoes hero/heroes logo/logos motto/mottoes photo/photos potato/potatoes",
 ].join(" ")
   .words()
