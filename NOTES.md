@@ -6,6 +6,13 @@
   solver gets stuck without the clue.
 - The spec doesn't say whether "somewhere ahead" rules out "immediately ahead". Here it doesn't, as
   is usual in these puzzles, and the page tells the reader so.
+- Should a category be able to follow the finishing order? None does, so with "Times: 20:01, 21:30,
+  25:00" or "Medals: gold, silver, bronze" the fastest time or the gold may go to whoever came last, and
+  a reader who uses common sense goes wrong. The alternative is a way to mark such a line, or a warning.
+- Should the page be kept back if the key can't be written? It's saved first, so the run exits with 3 and
+  leaves the new page beside any older key. The alternative is to save both or neither.
+- Should a long title wrap? It shrinks to fit one line, and is under six points from about 135
+  characters. So is a single word of about 70 letters in the key.
 
 ## Rules that must always hold
 1. Exactly one finishing table fits all the clues, and it's the one in the key.
@@ -27,17 +34,16 @@
 - A race needs at least two runners. An entry can't hold a comma or a control character.
 - Any kind of line break ends a line. Blank lines and lines that begin with # are skipped, and each run
   of other whitespace becomes one space.
-- A line's list starts at its first colon that isn't in parentheses. A phrase comes just before that colon.
+- A line's list starts at its first colon that isn't in parentheses. A phrase comes just before it.
 - A heading's singular is guessed from its ending and put in lower case, so "Calves" or "Pairs of shoes"
   comes out wrong. The editor can write the singular, or give a phrase.
 - Categories are refused if two have the same heading, if one is called Place or Places, or if two
   entries, or an entry and a place, would be described alike. Case and invisible characters don't
   count in any of those.
 - They're also refused if a sentence could have two meanings, as with shirts of "red", "blue" and "red
-  or blue". An entry such as "red and white" or "fish and chips" is otherwise fine. An entry such as "2nd"
-  is refused as a name, but not in a phrase.
+  or blue", or if a name is a place, such as "2nd". Otherwise "fish and chips" and "in the 2nd wave"
+  are fine.
 - `--page` and `--key` replace a file that's there, but never the categories, and the key never replaces
-  the page. The page is saved first, so if the key can't be written, an older key stays beside it.
-- The grid's boxes grow if a heading would otherwise be smaller than six points. A title or a single
-  word that's too long for its line shrinks to fit, however small that makes it.
+  the page.
+- The grid's boxes grow if a heading would otherwise be smaller than six points.
 - A fresh puzzle's number is below a million. `--seed` takes any number from 0 to 2^64 - 1.

@@ -52,6 +52,7 @@ Those are about numbered entries. These are **proved** too, and carry them towar
 | What's proved | Where the proof stops |
 |-|-|
 | No two entries or places are described in exactly the same words (src/categories.stet). | Ignoring case and invisible characters is only tested, and so is that good categories are accepted. |
+| The categories are searched for a sentence with two meanings, and no puzzle is made if one is found (src/main.stet). | That the search finds such sentences, and no others, is only tested. |
 | There's a wording for each checked clue and step, in order, and no others. The result's rows have each entry at its place in the proved answer (src/edition.stet). | Putting those into the printed text, and into the table's cells, is only tested. |
 | A step's sentences cite just the clue and the steps that were checked, by their numbers (src/wording.stet). | The English around the numbers is only tested. |
 | What a step says of the runners means what was checked, even where "didn't finish 3rd, 4th or 5th" becomes "finished 1st or 2nd" (src/statement.stet). | That's proved of who, which entries, and "was" or "wasn't". Turning those into English is only tested. |
@@ -71,9 +72,11 @@ The rest is **only tested**:
 - The English, including "somewhere ahead" and "immediately ahead". test/reader.py reads the two pages,
   solves them from their sentences alone, and checks each step of the key. It tries names, "in", "from",
   "with", "who" and "whose" phrases, and entries that are in two categories, and fails on a sentence that
-  has two meanings.
+  has two meanings. It also draws entries that hold the clues' own words, which have to read one way or
+  be refused.
 - That the readers' page explains those terms, and has no words but its headings, notes, clues and labels.
 - That the pages can be used. test/layout.py works out where everything is drawn, with Helvetica's real
   widths. No text collides, leaves the page, or is too small or faint. Each pair of entries has one empty
   box, in line with its labels. The readers' table is blank, and the key's has the printed result.
+  A title or a word of extreme length can still come out too small (see NOTES.md).
 - Reading the categories and the options.
