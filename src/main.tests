@@ -56,6 +56,17 @@ test "each mistake has its message and its exit code" with scenarios {
   })
 }
 
+test "times are refused, and nothing is printed or saved" with scenarios {
+  with_tool(() => {
+    write_file("timed", "Runners: Ann, Bob, Cara\nTimes: 20:01, 21:30, 25:00\n")
+    message = "race: line 2: \"Times\" would give the finishing order, which every puzzle has, "
+      + "so leave it out or rename it\n"
+    expect run_command("timed --seed 2 --page page.svg --key key.svg")
+      == CommandResult { exit_code: 1, stderr: message }
+    expect read_file("page.svg") is none and read_file("key.svg") is none
+  })
+}
+
 test "categories that would give a sentence two meanings are refused" with scenarios {
   (text, sentence) = each(
     ("Runners: Ann, Bob, Cara\nShirts: red, blue, red or blue", "Ann was in red or blue"),
