@@ -210,6 +210,34 @@ test "a place's name is only an entry if a phrase says what else it means" {
   expect problem_in("{each("{earlier}Waves", "Waves (in the * wave)")}: {list}") == "none"
 }
 
+test "a heading that gives the finishing order is refused, however it's written" {
+  noun = each("Time", "Finish time", "Finishing time", "Medal", "Position") + each("", "s")
+  heading = each(copy noun, noun.upper_ascii(), "\u{200b}{noun[..2]}\u{ad}{noun[2..]}")
+  aside = each("", "(min)", " (men (over 40): road)", " (h:mm) \u{200b} (chip)")
+  phrase = each("", " (who won *)", " (*)")
+  (earlier, line) = each(("", 1), ("Runners: Ann, Bob\n\n", 3))
+  expect problem_in("{earlier}{heading}{aside}{phrase}: 1st, 2nd")
+    == "line {line}: \"{heading}\" would give the finishing order, which every puzzle has, "
+      + "so leave it out or rename it"
+}
+
+test "any other heading is kept, even if it has one of those words" {
+  heading = each(
+    "Start times",
+    "Best time (h:mm)",
+    "Time trials",
+    "Medallions",
+    "Finish",
+    "Splits (time)",
+    "(Start) times",
+    "Time (h:mm) of start",
+    "Time (h:mm) of start (BST)",
+    "Places (of birth)",
+  )
+  expect parse("Runners: Ann, Bob\n{heading}{each("", " (with *)")}: a, b").all[2].heading
+    == heading
+}
+
 test "any text is read or refused" (label: Text, list: Text) {
   read = parse("{label}:{list},x") catch _ { return }
   expect read.all.all(category => category.entries.size == read.shape().runners)
