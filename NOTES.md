@@ -6,9 +6,6 @@
   solver gets stuck without the clue.
 - The spec doesn't say whether "somewhere ahead" rules out "immediately ahead". Here it doesn't, as
   is usual in these puzzles, and the page tells the reader so.
-- Should a category be able to follow the finishing order? None does, so with "Times: 20:01, 21:30,
-  25:00" or "Medals: gold, silver, bronze" the fastest time or the gold may go to whoever came last, and
-  a reader who uses common sense goes wrong. The alternative is a way to mark such a line, or a warning.
 - Should the page be kept back if the key can't be written? It's saved first, so the run exits with 3 and
   leaves the new page beside any older key. The alternative is to save both or neither.
 - Should a long title wrap? It shrinks to fit one line, and is under six points from about 135
@@ -40,8 +37,10 @@
 - Categories are refused if two have the same heading, if one is called Place or Places, or if two
   entries, or an entry and a place, would be described alike. Case and invisible characters don't
   count in any of those.
-- They're also refused if a sentence could have two meanings, as with shirts of "red", "blue" and "red
-  or blue", or if a name is a place, such as "2nd". Otherwise "fish and chips" and "in the 2nd wave"
+- A heading that gives the finishing order (README.md lists them) is compared in the same way. All the
+  parentheses after it are left aside, unless more words follow, so "Time (h:mm) of start" is fine.
+- Categories are also refused if a sentence could have two meanings, as with shirts of "red", "blue" and
+  "red or blue", or if a name is a place, such as "2nd". Otherwise "fish and chips" and "in the 2nd wave"
   are fine.
 - `--page` and `--key` replace a file that's there, but never the categories, and the key never replaces
   the page.

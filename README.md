@@ -33,6 +33,12 @@ A heading that it doesn't know, such as Pets, gives "the runner whose pet was â€
 the first and isn't about colors. To choose the words, add a phrase in parentheses, with `*` for the
 entry. `(*)` alone means that the entries are names. examples/fell-race.txt has more phrases.
 
+Entries are dealt out with no regard to the finishing order, so the fastest time could go to whoever came
+last. A category is therefore refused if its heading is Time, Finish time, Finishing time, Medal or
+Position, singular or plural, in any case and with anything in parentheses after it. Only those headings
+are caught. "Start times" and "Best time (h:mm)" are accepted, but so are "Chip times" and "Prizes", which
+could mislead a reader.
+
 Five runners in three categories make about 12 clues and fill about an A4 page. Larger puzzles make a
 larger page. There's no limit on size, but time grows quickly: ten runners in five categories take about
 a second, and fifteen in six about a minute.

@@ -198,8 +198,35 @@ fn singular(noun: Str) -> Text {
   if noun.strip_suffix("ies") is some(start) { "{start}y" } else { stem }
 }
 
+// Readers would expect these to follow the places, but entries are dealt out at random.
+fn gives_order(heading: Str) -> Bool {
+  noun = as_read(heading).trim_suffix("s")
+  noun is "time" | "finish time" | "finishing time" | "medal" | "position"
+}
+
+// Leaves out the parentheses after a heading, as in "Times (min) (chip)", unless more words follow.
+fn without_asides(heading: Str) -> Str {
+  start = heading.cut('(').0
+  var depth = 0, later_words = ""
+  for c in heading[start.size..].chars {
+    match c {
+      '(' => depth += 1
+      ')' if depth > 0 => depth -= 1
+      else => if depth == 0 { later_words.push_char(c) }
+    }
+  }
+
+  if shows_nothing(later_words) { start.trim() } else { heading }
+}
+
 // Checks a category against the earlier ones, and records its heading.
 fn check_fits(category: Category, place_names: [Text], edit headings: Set<Text>) {
+  bare = without_asides(category.heading)
+  if gives_order(bare) {
+    advice = "so leave it out or rename it"
+    refuse("\"{bare}\" would give the finishing order, which every puzzle has, {advice}")
+  }
+
   count = place_names.size
   if category.entries.size != count {
     refuse("there are {category.entries.size} entries here, but {count} in the first category")

@@ -181,7 +181,12 @@ const nouns: List<(Text, Text)> = [
 test "a clue has the singular, whether the heading does or not" {
   (one, many) = each(nouns)
   start = each("", "best ", "post-")
-  expect runner_under("{start}{each(one, many)}") == "the runner whose {start}{one} was red"
+  heading = "{start}{each(one, many)}"
+  if heading is "time" | "times" {
+    expect problem_in("{heading}: red, blue").contains("would give the finishing order")
+  } else {
+    expect runner_under(heading) == "the runner whose {start}{one} was red"
+  }
 }
 
 test "invisible characters with a space between them are blank" {
