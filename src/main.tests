@@ -108,7 +108,18 @@ test "it saves the key, but never where readers would get it" with scenarios {
 
     refusal = CommandResult { exit_code: 2, stderr: "race: --page and --key name the same file\n" }
     expect run_command("club --page new.svg --key ./new.svg") == refusal
-    expect (read_file("new.svg") else "").contains("Use the clues")
+    expect read_file("new.svg") is none
     expect run_command("club --page key.svg --key key.svg") == refusal
+  })
+}
+
+test "the page isn't replaced if the key can't be saved" with scenarios {
+  with_tool(() => {
+    expect run_command("club --seed 1 --page p.svg --key k.svg").exit_code == 0
+    page = read_file("p.svg")
+    message = "race: \"nodir/k.svg\": no such file or folder\n"
+    expect run_command("club --seed 2 --page p.svg --key nodir/k.svg")
+      == CommandResult { exit_code: 3, stderr: message }
+    expect read_file("p.svg") == page
   })
 }
