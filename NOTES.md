@@ -6,8 +6,6 @@
   solver gets stuck without the clue.
 - The spec doesn't say whether "somewhere ahead" rules out "immediately ahead". Here it doesn't, as
   is usual in these puzzles, and the page tells the reader so.
-- Should the page be kept back if the key can't be written? It's saved first, so the run exits with 3 and
-  leaves the new page beside any older key. The alternative is to save both or neither.
 - Should a long title wrap? It shrinks to fit one line, and is under six points from about 135
   characters. So is a single word of about 70 letters in the key.
 
@@ -21,6 +19,7 @@
 5. The readers' page has every clue, notes on what their terms mean, and an empty grid with a box for
    each pair of entries from different categories. It gives nothing else away.
 6. The same categories and seed always make the same puzzle, and both pages carry that number.
+7. A run that can't save both the page and the key changes neither, and leaves no new file.
 
 ## Other rules that a user would notice
 - Besides the spec's three kinds of clue, a few give a pair away, as in "Ann was in red". They're
@@ -43,6 +42,6 @@
   "red or blue", or if a name is a place, such as "2nd". Otherwise "fish and chips" and "in the 2nd wave"
   are fine.
 - `--page` and `--key` replace a file that's there, but never the categories, and the key never replaces
-  the page.
+  the page. A link is followed, and stays a link.
 - The grid's boxes grow if a heading would otherwise be smaller than six points.
 - A fresh puzzle's number is below a million. `--seed` takes any number from 0 to 2^64 - 1.

@@ -19,6 +19,12 @@ It prints the clues, the result and the key as text.
 It exits with 1 for a mistake in the categories, 2 for a bad option or a file that it can't read, and 3
 if it can't write.
 
+It saves both files or neither. A run that's refused, or can't save one of them, leaves every file as it
+was and makes no new one. If only the printing fails, they stay saved. Both are written in full before
+either replaces a file, and if that last step fails, the old contents are put back. A kill or a power cut
+in mid-save isn't covered, and what's sent to a device such as /dev/stdout can't be taken back. If a file
+can't be put back, because the disk keeps failing or you may not read the file, a line says so.
+
 ## Categories
 
 Put one on each line, all with the same number of entries. The finishing places are added for you.
@@ -85,4 +91,6 @@ The rest is **only tested**:
   widths. No text collides, leaves the page, or is too small or faint. Each pair of entries has one empty
   box, in line with its labels. The readers' table is blank, and the key's has the printed result.
   A title or a word of extreme length can still come out too small (see NOTES.md).
-- Reading the categories and the options.
+- That both files are saved or neither. That's tried with links, folders and locked files, with a failure
+  at each call to the disk, with a full disk, and with two runs at once.
+- Reading the categories and the options, and refusing a heading that gives the finishing order.

@@ -3,6 +3,7 @@ import io
 import system
 import ./categories
 import ./edition
+import ./output { Output }
 import ./pages
 import ./wording
 
@@ -34,9 +35,10 @@ type Failure = bad_categories(Text) | bad_files(Text) | not_written(Text)
 
 const same_outputs = "--page and --key name the same file"
 
-// `run` is the only way to save a file.
-claim never uses files except [files.read, save]
-claim never uses save except [run]
+// `run` is the only way to save a file, or to put one back.
+claim never uses files except [files.read, Output.save, Output.put_back]
+claim never uses Output.save except [run]
+claim never uses Output.put_back except [run]
 
 fn run(options: Options) {
   // A run makes one edition, with the number that was asked for.
@@ -47,10 +49,10 @@ fn run(options: Options) {
   claim before edition.make(names: chosen) { wording.double_meaning(chosen) is none }
 
   // Both pages and the printed text come from it, and the key only goes to the key's file.
-  claim before save(file, svg) {
+  claim before Output.save(saved) {
     last edition.make returned made
-      and ((identical(options.page, some(file)) and svg == pages.puzzle(made.handout))
-        or (identical(options.key, some(file)) and svg == pages.key(made)))
+      and ((identical(options.page, some(saved.file)) and saved.svg == pages.puzzle(made.handout))
+        or (identical(options.key, some(saved.file)) and saved.svg == pages.key(made)))
   }
 
   claim before io.write_stdout(printed) {
@@ -69,22 +71,49 @@ fn run(options: Options) {
   refuse_same(options.key, options.page, same_outputs)
 
   made = edition.make(options.title, names, options.seed else u64(Random.below(fresh_seeds)))
-  if options.page is some(file) { save(file, pages.puzzle(made.handout)) }
+  var page = options.page.map(file => Output(file, pages.puzzle(made.handout)))
+  var key = options.key.map(file => Output(file, pages.key(made)))
+  save_both(edit page, edit key) catch failure {
+    put_back(page)
+    put_back(key)
+    fail failure
+  }
+
+  io.write_stdout(made.text()) catch e { fail Failure.not_written("{e}") }
+}
+
+// Both are written in full before either replaces a file, so a failure seldom needs undoing.
+fn save_both(edit page: Output?, edit key: Output?) {
+  {
+    page_file = page?.file
+    if edit page is some(first) {
+      first.save(() => save_key(edit key, page_file))
+    } else {
+      save_key(edit key, page_file)
+    }
+  } catch io.Error(e) {
+    fail Failure.not_written("{e}")
+  }
+}
+
+fn save_key(edit key: Output?, page_file: cli.File?) {
+  if edit key is some(saved) {
+    saved.save(() => {})
+  }
 
   // Two names for a new file only turn out to be the same once it exists.
-  refuse_same(options.key, options.page, same_outputs)
-  if options.key is some(file) { save(file, pages.key(made)) }
-  io.write_stdout(made.text()) catch e { fail Failure.not_written("{e}") }
+  refuse_same(key?.file, page_file, same_outputs)
+}
+
+fn put_back(saved: Output?) {
+  undone = saved else return
+  undone.put_back() catch e { Log.line("race: a file may not be as it was: {e}") }
 }
 
 fn refuse_same(output: cli.File?, other: cli.File?, message: Str) {
   (some(first), some(second)) = (output, other) else return
   is_same = io.is_same_file(first.path(), second.path()) catch e { fail Failure.bad_files("{e}") }
   if is_same { fail Failure.bad_files(message) }
-}
-
-fn save(file: cli.File, svg: Str) {
-  io.save(file.path(), svg) catch e { fail Failure.not_written("{e}") }
 }
 
 fn report_error(exit_code: u8, message: Str) -> u8 {

@@ -1,7 +1,9 @@
 // These tests run the real main on a simulated machine.
 import file_details
 import system { FakeDisk }
-import server/scenarios { CommandResult, main_host, read_file, run_command, write_file }
+import server/scenarios {
+  CommandResult, main_host, read_file, read_file_bytes, run_command, write_file,
+}
 
 const club = "Runners: Ann, Bob, Cara\nShirts: red, blue, green\n"
 const uneven = "Runners: Ann, Bob, Cara\nShirts: red, blue\n"
@@ -179,7 +181,7 @@ fn save_both_or_neither(page: Target, key: Target, break_disk: fn(edit FakeDisk)
     expected[page.file else panic("the page can't go there")] = page_svg
     expected[key.file else panic("the key can't go there")] = key_svg
   } else {
-    expect ran.stdout == ""
+    expect ran.stdout == "" and not ran.stderr.contains("may not be as it was")
   }
 
   expect all_files() == expected
@@ -236,5 +238,68 @@ test "both files stay saved if only the printing fails" with scenarios {
     running.close_output()
     expect running.wait_for_exit(1m) == 3
     expect all_files().get("old.svg") == page_svg and all_files().get("new.svg") == key_svg
+  })
+}
+
+test "a run that can't put a file back says so" with scenarios {
+  with_tool(() => {
+    write_file("key.svg", "last month's")
+    var warnings = 0
+    for working_changes in 0..20 {
+      main_host().edit_disk(disk => {
+        disk.failing_changes = [working_changes] + List.filled(20, 0)
+      })
+
+      ran = run_command("club --seed 2 --page page.svg --key key.svg")
+      main_host().edit_disk(disk => { disk.failing_changes = [] })
+      if ran.exit_code != 0 and read_file("key.svg") != "last month's" {
+        expect ran.exit_code == 3
+        expect ran.stderr.contains("race: a file may not be as it was: \"key.svg\": ")
+        warnings += 1
+      }
+
+      write_file("key.svg", "last month's")
+    }
+
+    expect warnings > 0
+  })
+}
+
+test "either file can go to a device" with scenarios {
+  with_tool(() => {
+    (page_svg, key_svg) = prepare_targets()
+    write_file("/dev/printer", "")
+    expect run_command("club --seed 2 --page /dev/printer --key new.svg").exit_code == 0
+    expect run_command("club --seed 2 --page old.svg --key /dev/null").exit_code == 0
+    expect read_file("/dev/printer")?.bytes == page_svg
+    expect all_files().get("old.svg") == page_svg and all_files().get("new.svg") == key_svg
+  })
+}
+
+test "a run that fails doesn't undo one that's saving beside it" with scenarios {
+  with_tool(() => {
+    (page_svg, key_svg) = prepare_targets()
+    simulate(only: [], () => {
+      bad = scenarios.start_command("club --seed {each(2, 3)} --page old.svg --key nodir/k.svg")
+      good = scenarios.start_command("club --seed 2 --page old.svg --key new.svg")
+      expect bad.wait_for_exit(1m) == 3 and good.wait_for_exit(1m) == 0
+    })
+
+    expect all_files().get("old.svg") == page_svg and all_files().get("new.svg") == key_svg
+  })
+}
+
+test "a file that may not be read is left alone or replaced, like any other" with scenarios {
+  with_tool(() => {
+    (page_svg, _) = prepare_targets()
+    main_host().run_function(() => file_details.chmod("old.svg", 0))
+    expect run_command("club --page old.svg")
+      == CommandResult { exit_code: 3, stderr: "race: \"old.svg\": access is denied\n" }
+
+    main_host().run_function(() => file_details.chmod("old.svg", 0o200))
+    expect run_command("club --seed 2 --page old.svg --key nodir/k.svg").stderr.lines().size == 1
+    expect read_file("old.svg") == "last month's"
+    expect run_command("club --seed 2 --page old.svg --key new.svg").exit_code == 0
+    expect read_file_bytes("old.svg") == page_svg
   })
 }
