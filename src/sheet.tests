@@ -21,6 +21,12 @@ test "a sheet is A4 until it has to grow" {
   expect sheet.svg().contains("viewBox=\"0 0 1096 2048\"")
 }
 
+test "a long title wraps at size 18" {
+  title = "Ripon Harriers Boxing Day Handicap 2026: Who Won the Race? A Prize Puzzle for Members"
+  svg = Sheet.new(title, "Puzzle 1", 0).svg()
+  expect svg.count("font-size=\"18.0\"") == 2
+}
+
 test "the editor's words can't become markup" {
   svg = Sheet.new("<b>Tom & Jerry", "", 0).svg()
   expect svg.contains("&lt;b&gt;Tom &amp; Jerry") and not svg.contains("<b>")
