@@ -27,6 +27,30 @@ test "a long title wraps at size 18" {
   expect svg.count("font-size=\"18.0\"") == 2
 }
 
+// A sheet's lines of text, each as its words and its size.
+fn texts_on(sheet: Sheet) -> List<(Text, F64)> {
+  sheet.svg().split_text("<text ").list()[1..].map(rest => {
+    size = (rest.cut_text("font-size=\"").1 else "").cut('"').0.to_float() else panic("no size")
+    (copy (rest.cut('>').1 else "").cut('<').0, size)
+  })
+}
+
+test "a title that fits on a line at size 18 or more stays there, as it was typed" {
+  // This is 718.9 wide at size 18, and a little less room still rounds to that size.
+  title = "{"0".repeat(30)}  {"0".repeat(30)}mii"
+  (room, size) = each((1300, 32.0), (1000, 25.0), (719, 18.0), (717, 18.0))
+  sheet = Sheet.new(title, "Puzzle 1", room + 70)
+  expect texts_on(sheet) == [(title, size), ("Puzzle 1", 14.0)]
+  expect sheet.y == margin + 76
+}
+
+test "only a word that's too wide for a line is smaller than 18" {
+  word = "0".repeat(100)
+  expect texts_on(Sheet.new("The {word} Race", "Puzzle 1", 0))
+    == [("The", 18.0), (copy word, 10.0), ("Race", 18.0), ("Puzzle 1", 14.0)]
+  expect texts_on(Sheet.new(word, "Puzzle 1", 0)) == [(word, 10.0), ("Puzzle 1", 14.0)]
+}
+
 test "the editor's words can't become markup" {
   svg = Sheet.new("<b>Tom & Jerry", "", 0).svg()
   expect svg.contains("&lt;b&gt;Tom &amp; Jerry") and not svg.contains("<b>")

@@ -2,6 +2,7 @@
 """Looks at where everything is on the built program's two pages, to see that a reader can use them."""
 import itertools
 import os
+import random
 import re
 import subprocess
 
@@ -10,6 +11,7 @@ from drawing import Box, Drawing, contrast
 UNPRINTABLE_EDGE = 24  # a quarter of an inch
 SMALLEST_TEXT = 8  # six points
 LEAST_CONTRAST = 4.5  # what WCAG asks of body text
+SMALLEST_TITLE = 18
 SMALLEST_BOX = 19  # five millimeters
 
 
@@ -55,6 +57,19 @@ def check_reads_downward(lines):
     for line, below in itertools.pairwise(lines):
         assert below.box.left == line.box.left, f"out of line: {below}"
         assert 0 <= below.box.top - line.box.bottom < line.size, f"doesn't follow on: {below}"
+
+
+def check_title(drawing, title):
+    """The whole title is at the top in large type, with its subtitle and then all else below it."""
+    texts = drawing.find("text")
+    count = next(at for at, text in enumerate(texts) if re.match(r"(The key to p|P)uzzle \d+\.", text.words))
+    lines, subtitle = texts[:count], texts[count]
+    assert " ".join(line.words for line in lines) == title
+    assert all(line.size >= SMALLEST_TITLE for line in lines), f"too small a title: {lines}"
+    assert len(lines) == 1 or all(line.size == SMALLEST_TITLE for line in lines), lines
+    check_reads_downward(lines)
+    assert lines[-1].box.bottom < subtitle.box.top
+    assert subtitle.box.bottom < bounds(drawing.marks[drawing.marks.index(subtitle) + 1 :]).top
 
 
 def check_paragraphs(drawing, kind):
@@ -168,7 +183,9 @@ def check_pages(categories, seed, title="Who Won the Race?"):
     options = ["--seed", str(seed), "--title", title, "--page", "page.svg", "--key", "key.svg"]
     printed = subprocess.check_output([os.environ["PROGRAM"], "club.txt", *options], encoding="utf-8")
     page, key = Drawing("page.svg"), Drawing("key.svg")
+    assert printed.startswith(f"{title} (puzzle {seed})\n")
     for drawing in [page, key]:
+        check_title(drawing, title)
         check_text_is_legible(drawing)
         check_parts_are_apart(drawing)
 
@@ -218,5 +235,10 @@ for seed in range(5):
     check_pages(WORDY, seed)
 
 check_pages(CLUB, 2**64 - 1, title="The Borrowdale and District Harriers' Boxing Day Handicap, 2026")
+title_words = "Ripon Harriers' Boxing Day Handicap 2026: Who Won the Race? A WWW & MMM Zoë ill".split()
+for word_count in [*range(1, 30), 60, 200]:
+    title = " ".join(random.Random(word_count).choices(title_words, k=word_count))
+    check_pages(AWKWARD if word_count % 4 == 0 else CLUB, 1, title)
+
 for runners, category_count in [(2, 1), (2, 2), (3, 1), (2, 9), (4, 6), (7, 3), (10, 4), (24, 1)]:
     check_pages(numbered(runners, category_count), 1)
