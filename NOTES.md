@@ -6,8 +6,6 @@
   solver gets stuck without the clue.
 - The spec doesn't say whether "somewhere ahead" rules out "immediately ahead". Here it doesn't, as
   is usual in these puzzles, and the page tells the reader so.
-- Should a long title wrap? It shrinks to fit one line, and is under six points from about 135
-  characters. So is a single word of about 70 letters in the key.
 
 ## Rules that must always hold
 1. Exactly one finishing table fits all the clues, and it's the one in the key.
@@ -43,5 +41,7 @@
   are fine.
 - `--page` and `--key` replace a file that's there, but never the categories, and the key never replaces
   the page. A link is followed, and stays a link.
+- A title only wraps at ordinary spaces, and on each page by that page's width. A word that's too wide
+  gets a line to itself, and only that line shrinks.
 - The grid's boxes grow if a heading would otherwise be smaller than six points.
 - A fresh puzzle's number is below a million. `--seed` takes any number from 0 to 2^64 - 1.

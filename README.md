@@ -16,6 +16,10 @@ It prints the clues, the result and the key as text.
 | `--seed N` | Makes puzzle number N. Without it you get a fresh one, with its number under or beside the title. |
 | `--title TEXT` | Replaces "Who Won the Race?". |
 
+A long title shrinks, down to size 18. If it still doesn't fit, it wraps at spaces, and the rest of the
+page moves down. A single word that's too wide for its line still shrinks, in the title, in a clue and in
+the key, and can end up too small to read.
+
 It exits with 1 for a mistake in the categories, 2 for a bad option or a file that it can't read, and 3
 if it can't write.
 
@@ -90,7 +94,7 @@ The rest is **only tested**:
 - That the pages can be used. test/layout.py works out where everything is drawn, with Helvetica's real
   widths. No text collides, leaves the page, or is too small or faint. Each pair of entries has one empty
   box, in line with its labels. The readers' table is blank, and the key's has the printed result.
-  A title or a word of extreme length can still come out too small (see NOTES.md).
+  A title of any length is whole and at least size 18. A word of extreme length can still be too small.
 - That both files are saved or neither. That's tried with links, folders and locked files, with a failure
   at each call to the disk, with a full disk, and with two runs at once.
 - Reading the categories and the options, and refusing a heading that gives the finishing order.

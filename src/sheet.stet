@@ -44,12 +44,17 @@ pub fn Font.wrap(self, text: Str, width: Int) -> List<Text> {
   wrapping.at_spaces(text, F64(width), word => @measure(word))
 }
 
+// The size at which the text fits in `room`, to the one decimal place that's drawn.
+fn Font.fitted_size(self, text: Str, room: Int) -> Text {
+  (@size * min(1.0, F64(room) / @measure(text))).to_fixed(1)
+}
+
 // One line of text, with its baseline at y. It shrinks if it would be wider than `room`.
 pub fn Font.line(self, x: Int, y: Int, text: Str, room: Int) -> Html {
-  size = @size * min(1.0, F64(room) / @measure(text))
+  size = @fitted_size(text, room)
   weight = if @is_bold { "bold" } else { "normal" }
   """
-    <text x="{x}" y="{y}" font-size="{size.to_fixed(1)}" font-weight="{weight}" fill="{@color}" text-anchor="{@anchor.name}">{text}</text>
+    <text x="{x}" y="{y}" font-size="{size}" font-weight="{weight}" fill="{@color}" text-anchor="{@anchor.name}">{text}</text>
 
     """
 }
@@ -71,6 +76,17 @@ pub fn group(class: Str, parts: [Html]) -> Html { "<g class=\"{class}\">\n{parts
 // `width` is the room between the margins, and `y` is where the next thing goes.
 pub type Sheet { title: Text, pub readonly width: Int, pub y: Int, parts: List<Html> = [] }
 
+const title_font = Font { size: 32.0, is_bold: true }
+const smallest_title_font = Font { ..title_font, size: 18.0 }
+const title_line_height = 23
+
+// A title shrinks to fit one line, but only so far. Then it wraps.
+fn title_lines(title: Str, room: Int) -> (Font, List<Text>) {
+  size = title_font.fitted_size(title, room).to_float() else panic("a size is a number")
+  if size >= smallest_title_font.size { return (title_font, [title]) }
+  (smallest_title_font, smallest_title_font.wrap(title, room))
+}
+
 // Starts a sheet with a checkered flag and a title. It has at least `width` between its margins.
 pub fn Sheet.new(title: Str, subtitle: Str, width: Int) -> Sheet {
   var sheet = Sheet { title, width: max(width, a4_width - 2 * margin), y: margin + 76 }
@@ -84,8 +100,14 @@ pub fn Sheet.new(title: Str, subtitle: Str, width: Int) -> Sheet {
 
   sheet.add(outline(margin, margin, 54, 54, ink, 1.0))
   (x, room) = (margin + 70, sheet.width - 70)
-  sheet.add(Font { size: 32.0, is_bold: true }.line(x, margin + 27, title, room))
-  sheet.add(Font { size: 14.0, color: gray }.line(x, margin + 52, subtitle, room))
+  (font, lines) = title_lines(title, room)
+  for at, line in lines {
+    sheet.add(font.line(x, margin + 27 + at * title_line_height, line, room))
+  }
+
+  drop = (lines.size - 1) * title_line_height
+  sheet.add(Font { size: 14.0, color: gray }.line(x, margin + 52 + drop, subtitle, room))
+  sheet.y += drop
   sheet
 }
 
