@@ -37,8 +37,8 @@
 - A heading that gives the finishing order (README.md lists them) is compared in the same way. All the
   parentheses after it are left aside, unless more words follow, so "Time (h:mm) of start" is fine.
 - Categories are also refused if a sentence could have two meanings, as with shirts of "red", "blue" and
-  "red or blue", or if a name is a place, such as "2nd". Otherwise "fish and chips" and "in the 2nd wave"
-  are fine.
+  "Red or Blue", or if a name is a place, such as "2nd". Case and invisible characters don't count there
+  either. Otherwise "fish and chips" and "in the 2nd wave" are fine.
 - `--page` and `--key` replace a file that's there, but never the categories, and the key never replaces
   the page. A link is followed, and stays a link.
 - A title only wraps at ordinary spaces, and on each page by that page's width. A word that's too wide

@@ -68,7 +68,7 @@ Those are about numbered entries. These are **proved** too, and carry them towar
 | What's proved | Where the proof stops |
 |-|-|
 | No two entries or places are described in exactly the same words (src/categories.stet). | Ignoring case and invisible characters is only tested, and so is that good categories are accepted. |
-| The categories are searched for a sentence with two meanings, and no puzzle is made if one is found (src/main.stet). | That the search finds such sentences, and no others, is only tested. |
+| The categories are searched for a sentence with two meanings, and no puzzle is made if one is found (src/main.stet). If none is, no two of the sentences that were searched compare as equal (src/wording.stet). | That the comparison ignores case and invisible characters, that the search covers every kind of sentence, and that it refuses nothing else, are only tested. |
 | There's a wording for each checked clue and step, in order, and no others. The result's rows have each entry at its place in the proved answer (src/edition.stet). | Putting those into the printed text, and into the table's cells, is only tested. |
 | A step's sentences cite just the clue and the steps that were checked, by their numbers (src/wording.stet). | The English around the numbers is only tested. |
 | What a step says of the runners means what was checked, even where "didn't finish 3rd, 4th or 5th" becomes "finished 1st or 2nd" (src/statement.stet). | That's proved of who, which entries, and "was" or "wasn't". Turning those into English is only tested. |

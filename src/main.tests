@@ -74,6 +74,7 @@ test "times are refused, and nothing is printed or saved" with scenarios {
 test "categories that would give a sentence two meanings are refused" with scenarios {
   (text, sentence) = each(
     ("Runners: Ann, Bob, Cara\nShirts: red, blue, red or blue", "Ann was in red or blue"),
+    ("Runners: Ann, Bob, Cara\nShirts: red, blue, Red or Blue", "Ann was in red or blue"),
     ("Runners: Ann, in red\nShirts: red, blue", "Ann was in red"),
     ("Pairs: Al, Al and Bo, Bo and Cy, Cy", "Al and Bo and Cy finished next to each other"),
     ("Runners: Ian, ıan", "Ian finished 1st"),

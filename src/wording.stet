@@ -21,13 +21,28 @@ pub fn clue(names: Categories, told: Clue) -> Text { "{capitalized(clue_clause(n
 // A sentence that a reader could take in two ways, as "Ann was in red or blue" if those are three
 // shirts. There's none for most categories, even if their entries hold "and" or "or".
 pub fn double_meaning(names: Categories) -> Text? {
+  // If there's none, any two sentences differ in more than case and invisible characters.
+  claim if result is none { read_differently(possible_clauses(names)) }
+
   var seen = Set<Text>()
-  for clause in possible_clauses(names) {
+  clauses = possible_clauses(names)
+  for at, clause in clauses {
+    invariant read_differently(clauses[..at])
+    invariant every i in 0..at { seen.has(categories.as_read(capitalized(clauses[i]))) }
+
     sentence = capitalized(clause)
     if not seen.add(categories.as_read(sentence)) { return sentence }
   }
 
   none
+}
+
+spec fn read_differently(clauses: [Text]) -> Bool {
+  every i in 0..clauses.size {
+    every j in 0..i {
+      categories.as_read(capitalized(clauses[i])) != categories.as_read(capitalized(clauses[j]))
+    }
+  }
 }
 
 // One clause for each thing that a reader might expect to be told.

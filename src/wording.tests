@@ -71,3 +71,17 @@ test "a step that needs more than its clue doesn't say that the clue says it" {
     == "Ann was in red (clue 1). The runner in red didn't finish 1st (step 10). "
       + "So Ann didn't finish 1st."
 }
+
+test "case and invisible characters don't tell two sentences apart" {
+  // The last entry of each makes a sentence read like one about the others.
+  (earlier, entry) = each(
+    ("Runners: Ann, Bob, Cara\nShirts: red, blue", "red or blue"),
+    ("Shirts: red, blue\nRunners: Ann", "in red"),
+    ("Pairs: al, al and bo, cy", "bo and cy"),
+  )
+  (start, end) = (entry[..entry.size - 1], entry[entry.size - 1..])
+  written = each(entry.upper_ascii(), "{start}{end.upper_ascii()}", "{start}\u{ad}{end}")
+  clashing = categories.parse("{earlier}, {written}")
+  expect double_meaning(clashing) is not none
+  expect double_meaning(categories.parse("{earlier}, {written}x")) is none
+}
