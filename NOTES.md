@@ -16,7 +16,8 @@
    no two entries are described in the same words.
 5. The readers' page has every clue, notes on what their terms mean, and an empty grid with a box for
    each pair of entries from different categories. It gives nothing else away.
-6. The same categories and seed always make the same puzzle, and both pages carry that number.
+6. The same categories and seed always make the same puzzle, in any version that accepts them, and both
+   pages carry that number.
 7. A run that can't save both the page and the key changes neither, and leaves no new file.
 
 ## Other rules that a user would notice

@@ -77,7 +77,7 @@ Those are about numbered entries. These are **proved** too, and carry them towar
 
 The compiler also checks that making, wording and drawing a puzzle use no clock, file or outside
 randomness, so one version of the program always makes the same puzzle from the same categories and
-number. A test pins one small puzzle, to notice a change between versions.
+number. That later versions make the same puzzles is only tested, on a hundred of them (test/same.sh).
 
 The rest is **only tested**:
 

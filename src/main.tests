@@ -68,6 +68,10 @@ test "times are refused, and nothing is printed or saved" with scenarios {
     expect run_command("timed --seed 2 --page page.svg --key key.svg")
       == CommandResult { exit_code: 1, stderr: message }
     expect read_file("page.svg") is none and read_file("key.svg") is none
+
+    write_file("medals", "{club}MEDAL (who won *): gold, silver, bronze\n")
+    refusal = run_command("medals --seed 1")
+    expect refusal.exit_code == 1 and refusal.stderr.starts_with("race: line 3: \"MEDAL\" would")
   })
 }
 
