@@ -1,15 +1,12 @@
 # Notes
 
 ## Open questions
-- The spec doesn't say what "removing any clue allows another" is measured by. It's taken in the
-  strong sense: a second table really fits the other clues. It isn't enough that the tick-and-cross
-  solver gets stuck without the clue.
-- The spec doesn't say whether "somewhere ahead" rules out "immediately ahead". Here it doesn't, as
-  is usual in these puzzles, and the page tells the reader so.
+None.
 
 ## Rules that must always hold
 1. Exactly one finishing table fits all the clues, and it's the one in the key.
-2. Every clue is needed: take any one away, and another table fits the rest.
+2. Every clue is needed: take any one away, and another table really fits the rest. It isn't enough that
+   the tick-and-cross solver gets stuck without it.
 3. Every step in the key rests only on the clues and on earlier steps, and the steps reach the whole
    table with no guessing.
 4. A clue means just what it says. "Somewhere ahead" and "immediately ahead" are never confused, and
@@ -23,6 +20,7 @@
 ## Other rules that a user would notice
 - Besides the spec's three kinds of clue, a few give a pair away, as in "Ann was in red". They're
   commoner in very large puzzles.
+- "Somewhere ahead" includes a lead of one place, and the page tells the reader so.
 - A clue about order never points to a runner by place, and "next to" means one place apart.
 - The key leaves out marks that the result doesn't depend on. A step may cite a tick for a cross in the
   same row or column.
