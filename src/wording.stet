@@ -27,6 +27,7 @@ pub fn double_meaning(names: Categories) -> Text? {
   var seen = Set<Text>()
   clauses = possible_clauses(names)
   for at, clause in clauses {
+    // The sentences so far differ, and `seen` has them all, so one that it lacks differs too.
     invariant read_differently(clauses[..at])
     invariant every i in 0..at { seen.has(categories.as_read(capitalized(clauses[i]))) }
 
