@@ -1,7 +1,13 @@
 # Notes
 
 ## Open questions
-None.
+1. Do these two kinds of step count as move 3? They're taken to, so an easy key that has them stays word
+   for word. Each finds something about places, and move 3 makes each of its marks from the steps that it
+   cites. But they can also be read as move 4.
+   - One uses two clues at once: "Cara finished 1st. Cara wasn't from Ripon or York (steps 2 and 3). So
+     whoever finished 1st wasn't from Ripon or York." See the club example's puzzle 28.
+   - One cites the step that marked "Cara was in blue" for a cross beside that tick: "Eli finished 1st. Eli
+     wasn't in blue (step 2). So the runner in blue didn't finish 1st." See puzzle 45.
 
 ## Rules that must always hold
 1. Exactly one finishing table fits all the clues, and it's the one in the key.
@@ -12,10 +18,14 @@ None.
 4. A clue means just what it says. "Somewhere ahead" and "immediately ahead" are never confused, and
    no two entries are described in the same words.
 5. The readers' page has every clue, notes on what their terms mean, and an empty grid with a box for
-   each pair of entries from different categories. It gives nothing else away.
-6. The same categories and seed always make the same puzzle, in any version that accepts them, and both
-   pages carry that number.
+   each pair of entries from different categories. Apart from its level, it gives nothing else away.
+6. The same categories and number always make the same clues and result, in any version that accepts them.
+   The text and both pages carry that number, and with no `--level` or `--max-clues` it remakes all three.
 7. A run that can't save both the page and the key changes neither, and leaves no new file.
+8. The text and both pages show the level, and it's true: its moves solve the puzzle, an easier level's
+   don't, and the key uses no harder ones.
+9. `--level` and `--max-clues` give the first puzzle that matches, of 200 numbers in a row. If none does,
+   nothing is printed or saved.
 
 ## Other rules that a user would notice
 - Besides the spec's three kinds of clue, a few give a pair away, as in "Ann was in red". They're
@@ -24,6 +34,8 @@ None.
 - A clue about order never points to a runner by place, and "next to" means one place apart.
 - The key leaves out marks that the result doesn't depend on. A step may cite a tick for a cross in the
   same row or column.
+- A key only differs from the one that its number had before there were levels if that one went beyond its
+  level. It's then worked out afresh, and each use of move 3 cites its one clue directly.
 - A race needs at least two runners. An entry can't hold a comma or a control character.
 - Any kind of line break ends a line. Blank lines and lines that begin with # are skipped, and each run
   of other whitespace becomes one space.
@@ -44,3 +56,5 @@ None.
   gets a line to itself, and only that line shrinks.
 - The grid's boxes grow if a heading would otherwise be smaller than six points.
 - A fresh puzzle's number is below a million. `--seed` takes any number from 0 to 2^64 - 1.
+- A search with no `--seed` starts at 999,800 or below, so all its 200 numbers are below a million.
+- A level is written in lower case. `--max-clues` takes digits alone, and has no upper limit.
