@@ -1,5 +1,6 @@
 // The tick-and-cross solver. It makes only the deductions that a reader would, and never guesses.
 import ./grid { Contradiction, Grid, Mark }
+import ./moves { Level }
 import ./race { Clue, Item, Shape, Table, place_item, places_category }
 
 pub type Reason =
@@ -11,15 +12,26 @@ pub type Reason =
 
 pub data Deduction { mark: Mark, reason: Reason }
 
-pub type Solver { pub readonly grid: Grid, pub readonly deductions: List<Deduction> = [] }
+// It only makes the moves of its level.
+pub type Solver {
+  level: Level,
+  pub readonly grid: Grid,
+  pub readonly deductions: List<Deduction> = [],
+}
 
-pub fn Solver.new(grid: Grid) -> Solver { Solver { grid } }
+pub fn Solver.new(grid: Grid, level: Level = :hard) -> Solver { Solver { level, grid } }
 
 // Solves as far as it can from an empty grid. Some table has to fit the clues.
-pub fn solve(shape: Shape, clues: [Clue]) -> Solver {
-  var solver = Solver.new(Grid.new(shape))
+pub fn solve(shape: Shape, clues: [Clue], level: Level = :hard) -> Solver {
+  var solver = Solver.new(Grid.new(shape), level)
   solver.run(clues) catch _ { panic("the clues contradict each other") }
   solver
+}
+
+// The easiest level whose moves give every entry its place.
+pub fn level_of(shape: Shape, clues: [Clue]) -> Level {
+  if solve(shape, clues, :easy).is_finished() { return :easy }
+  if solve(shape, clues, :medium).is_finished() { :medium } else { :hard }
 }
 
 // Marks boxes until no rule applies. It only turns to a harder rule when the easier ones are stuck.
@@ -29,8 +41,8 @@ pub fn Solver.run(edit self, clues: [Clue]) {
     before = @deductions.size
     @tick_last_boxes()
     if @deductions.size == before { @mark_places(clues) }
-    if @deductions.size == before { @carry_marks() }
-    if @deductions.size == before { @cross_unshared() }
+    if @deductions.size == before and @level.last_move >= 4 { @carry_marks() }
+    if @deductions.size == before and @level.last_move >= 5 { @cross_unshared() }
     if @deductions.size == before { return }
   }
 }
@@ -89,7 +101,8 @@ fn Solver.tick_last_box(edit self, subject: Item, category: Size) {
 
 fn Solver.mark_places(edit self, clues: [Clue]) {
   for number, clue in clues {
-    if clue.relation is :same | :different { continue }
+    // Above the easy level, carrying a clue's mark finds all that these would.
+    if clue.relation is :same | :different and @level != :easy { continue }
     before = @deductions.size
     for subject in [clue.first, clue.second] {
       if not subject.is_place() {

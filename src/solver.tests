@@ -1,3 +1,4 @@
+import ./maker
 import ./model { AnyClue, all_tables, ann, blue, bob, cara, clue, fitting, green, lead, red, small }
 
 test "a chain of clues gives the whole table" {
@@ -81,4 +82,39 @@ test "a row's last box is ticked before the next clue is read" {
 test "a false clue about two places is a contradiction" {
   var solver = Solver.new(Grid.new(small))
   expect solver.run([clue(place_item(1), :immediately_ahead, place_item(0))]) fails Contradiction {}
+}
+
+test "an easy reader rules out places with a clue of any kind, but copies no marks" {
+  clues = [clue(ann, :same, place_item(0)), clue(ann, :different, red), clue(bob, :same, blue)]
+  expect solve(small, clues, :easy).grid.ticked(green, places_category) == place_item(0)
+
+  placed = [clue(ann, :same, place_item(0)), clue(red, :same, place_item(0))]
+  expect solve(small, placed, :easy).grid.box(ann, red) == :blank
+  expect solve(small, placed, :medium).grid.box(ann, red) == :tick
+}
+
+test "in the club example, puzzle 1 is hard, 6 is easy and 18 is medium" {
+  shape = Shape { runners: 5, categories: 4 }
+  (seed, level) = each((1, Level.hard), (6, Level.easy), (18, Level.medium))
+  expect level_of(shape, maker.draft(shape, u64(seed)).clues) == level
+}
+
+test "each level marks just what the model's moves do, whatever order the clues are in" {
+  (runners, categories) = each((2, 2), (2, 4), (3, 3), (3, 5), (4, 4), (5, 4), (6, 3))
+  shape = Shape { runners, categories }
+  for seed in 0..20 {
+    clues = maker.draft(shape, u64(seed)).clues
+    expect level_of(shape, clues).name == model.level_name(shape, clues)
+    for (level, last_move) in [(Level.easy, 3), (Level.medium, 4), (Level.hard, 5)] {
+      marked = model.marked_by(shape, clues, last_move)
+      grid = solve(shape, clues, level).grid
+      expect solve(shape, clues.reversed(), level).grid == grid
+      for item in shape.entries() {
+        for other in shape.items_in(places_category) + shape.entries() {
+          box = grid.box(item, other)
+          expect marked.get((item, other)) == if box == :blank { none } else { box == :tick }
+        }
+      }
+    }
+  }
 }
