@@ -1,6 +1,7 @@
 // A puzzle that's fit to print. The maker and the solver only propose one, and `check` decides.
 import ./key
 import ./maker { Draft }
+import ./moves { Level, Reader }
 import ./race { Clue, Item, Shape, Table, place_item }
 import ./solver
 import ./steps { Step, is_sound, is_true_of }
@@ -10,6 +11,7 @@ pub type Puzzle {
   pub readonly answer: Table,
   pub readonly clues: List<Clue>,
   pub readonly steps: List<Step>,
+  pub readonly level: Level,
   rivals: List<Table>,
 }
   // The answer fits all the clues, and no other table does.
@@ -31,23 +33,42 @@ pub type Puzzle {
   // Each of a step's findings can be put in one sentence.
   claim every step in @steps { step.is_sayable(@shape) }
 
-pub type Flaw = wrong_answer | unneeded_clue | unsound_step | unsayable_step | unfinished_key
+  // The key only uses the level's moves, so they solve the puzzle.
+  claim Reader { level: @level, shape: @shape, clues: @clues }.can_follow(@steps)
+  claim if @level == :easy { @steps.all(step => is_about_clue_or_places(step)) }
+
+pub type Flaw =
+  | wrong_answer
+  | unneeded_clue
+  | unsound_step
+  | unsayable_step
+  | unfinished_key
+  | key_above_level
 
 pub fn make(shape: Shape, seed: u64) -> Puzzle uses nothing {
   claim result.shape == shape
 
   draft = maker.draft(shape, seed)
-  steps = key.explain(shape, draft.clues, solver.solve(shape, draft.clues).deductions)
-  check(shape, draft, steps) catch flaw { panic("the maker's puzzle has a flaw: {flaw}") }
+  level = solver.level_of(shape, draft.clues)
+  steps = key_for(shape, draft.clues, level)
+  check(shape, draft, level, steps) catch flaw { panic("the maker's puzzle has a flaw: {flaw}") }
 }
 
-fn check(shape: Shape, draft: Draft, steps: [Step]) -> Puzzle {
+// A number keeps the key that it had before there were levels, unless that goes beyond its level.
+fn key_for(shape: Shape, clues: [Clue], level: Level) -> List<Step> {
+  usual = key.explain(shape, clues, solver.solve(shape, clues).deductions)
+  if keeps_to_level(Reader { level, shape, clues }, usual) { return usual }
+  key.explain(shape, clues, solver.solve(shape, clues, level).deductions)
+}
+
+fn check(shape: Shape, draft: Draft, level: Level, steps: [Step]) -> Puzzle {
   Draft { answer, clues, rivals } = draft
   if not solves(shape, answer, clues) { fail Flaw.wrong_answer }
   if not needs_every_clue(shape, answer, clues, rivals) { fail Flaw.unneeded_clue }
   if not all_follow(shape, clues, steps) { fail Flaw.unsound_step }
   if not steps.all(step => step.is_sayable(shape)) { fail Flaw.unsayable_step }
   if not places_everyone(shape, answer, steps) { fail Flaw.unfinished_key }
+  if not keeps_to_level(Reader { level, shape, clues }, steps) { fail Flaw.key_above_level }
 
   // So the key is itself the reason why no other table fits.
   prove every table: Table {
@@ -57,7 +78,7 @@ fn check(shape: Shape, draft: Draft, steps: [Step]) -> Puzzle {
     key_leaves_one_table(shape, table, answer, steps)
   }
 
-  Puzzle { shape, answer, clues, steps, rivals }
+  Puzzle { shape, answer, clues, steps, level, rivals }
 }
 
 fn solves(shape: Shape, table: Table, clues: [Clue]) -> Bool {
@@ -86,6 +107,18 @@ fn all_follow(shape: Shape, clues: [Clue], steps: [Step]) -> Bool {
   }
 
   true
+}
+
+fn keeps_to_level(reader: Reader, steps: [Step]) -> Bool {
+  reader.can_follow(steps)
+    and (reader.level != :easy or steps.all(step => is_about_clue_or_places(step)))
+}
+
+// True if the step cites no other step, or finds something about places.
+fn is_about_clue_or_places(step: Step) -> Bool {
+  step.grounds.is_empty()
+    or step.finding.subject.is_place()
+    or step.finding.others.all(other => other.is_place())
 }
 
 // True if, for each entry, some step ticks the place that it has in the answer.

@@ -14,6 +14,7 @@ test "an answer that breaks a clue is refused" {
   expect check(
     shape,
     Draft { ..made.draft(), answer: made.rivals[0] },
+    made.level,
     made.steps,
   ) fails :wrong_answer
 }
@@ -22,20 +23,30 @@ test "a clue that's given twice is refused, whatever its rival" {
   made = make(shape, 1)
   clues = made.clues + [made.clues[0]]
   rivals = made.rivals + [each(made.rivals[0], made.answer)]
-  expect check(shape, Draft { answer: made.answer, clues, rivals }, made.steps) fails :unneeded_clue
+  expect check(
+    shape,
+    Draft { answer: made.answer, clues, rivals },
+    made.level,
+    made.steps,
+  ) fails :unneeded_clue
 }
 
 test "a key that's out of order or stops early is refused" {
   made = make(shape, 1)
-  expect check(shape, made.draft(), made.steps.reversed()) fails :unsound_step
-  expect check(shape, made.draft(), made.steps[..made.steps.size - 1]) fails :unfinished_key
+  expect check(shape, made.draft(), made.level, made.steps.reversed()) fails :unsound_step
+  expect check(
+    shape,
+    made.draft(),
+    made.level,
+    made.steps[..made.steps.size - 1],
+  ) fails :unfinished_key
 }
 
 test "clues that leave two tables are refused" {
   made = make(shape, 1)
   last = made.clues.size - 1
   draft = Draft { answer: made.answer, clues: made.clues[..last], rivals: made.rivals[..last] }
-  expect check(shape, draft, made.steps) fails :unsound_step
+  expect check(shape, draft, made.level, made.steps) fails :unsound_step
 }
 
 test "a step that's true, but that no sentence could say, is refused" {
@@ -50,5 +61,35 @@ test "a step that's true, but that no sentence could say, is refused" {
     Finding { subject, others: [other, place_item((place + 1) % 4)], is_tick: false },
   )
   extra = Step { clue: none, grounds: [Ground { finding, steps: [placed] }], finding }
-  expect check(shape, made.draft(), made.steps + [extra]) fails :unsayable_step
+  expect check(shape, made.draft(), made.level, made.steps + [extra]) fails :unsayable_step
+}
+
+const club = Shape { runners: 5, categories: 4 }
+
+fn Puzzle.usual_key(self) -> List<Step> {
+  key.explain(@shape, @clues, solver.solve(@shape, @clues).deductions)
+}
+
+test "a key that goes beyond the level is refused" {
+  (seed, level) = each((6, Level.easy), (18, Level.easy), (1, Level.easy), (1, Level.medium))
+  made = make(club, u64(seed))
+  expect check(club, made.draft(), level, made.usual_key()) fails :key_above_level
+}
+
+test "the club's puzzle 6 gets a new key, but an easy key that kept to its level stays" {
+  (seed, stays) = each((6, false), (3, true), (28, true), (45, true))
+  made = make(club, u64(seed))
+  expect made.level == :easy and (made.steps == made.usual_key()) == stays
+}
+
+test "a key only changes if it's easy, and found a pair of entries from other steps" (seed: u64) {
+  made = make(Shape { runners: each(2, 3, 5), categories: each(3, 4) }, seed)
+  usual = made.usual_key()
+  strays = usual.any(step => {
+    step.grounds.size > 0
+      and step.finding.subject.category > 0
+      and step.finding.others[0].category > 0
+  })
+
+  expect (made.steps != usual) == (made.level == :easy and strays)
 }

@@ -158,7 +158,7 @@ fn is_ticked_elsewhere(shape: Shape, facts: [Finding], item: Item, other: Item) 
   }
 }
 
-fn is_about(clue: Clue, item: Item, other: Item) -> Bool {
+pub fn is_about(clue: Clue, item: Item, other: Item) -> Bool {
   (clue.first == item and clue.second == other) or (clue.first == other and clue.second == item)
 }
 

@@ -2,15 +2,32 @@
 # An editor may ask for the key to a puzzle that an earlier version made, so these sums never change.
 set -e
 
-# Prints one checksum for puzzles 0 to 19 of some categories.
-sum_of() {
+# Checks puzzles 0 to 19 of some categories. $1 lists those whose keys had to change when levels came.
+# $2 is the sum of all but those keys, from the version before levels, and $3 is the sum of it all.
+check() {
+  rekeyed=$1 kept_sum=$2 whole_sum=$3
+  shift 3
   printf '%s\n' "$@" > categories.txt
-  for seed in $(seq 0 19); do "$PROGRAM" categories.txt --seed "$seed"; done | cksum
+  rm -f kept whole
+  for seed in $(seq 0 19); do
+    "$PROGRAM" categories.txt --seed "$seed" > out
+    cat out >> whole
+    case " $rekeyed " in
+      *" $seed "*) sed '/^KEY$/,$d' out >> kept ;;
+      *) cat out >> kept ;;
+    esac
+  done
+
+  test "$(cksum < kept)" = "$kept_sum"
+  test "$(cksum < whole)" = "$whole_sum"
 }
 
-test "$(sum_of "Runners: Ann, Bob")" = "2780883140 12871"
-test "$(sum_of "Runners: Ann, Bob" "Start times: 9:00, 9:05")" = "2992010598 23914"
-test "$(sum_of "Runners: Ann, Bob, Cara" "Best time (h:mm): 1:20, 1:31, 1:45")" = "1981353026 45084"
-test "$(sum_of "Runners: Ann, Bob, Cara, Dev, Eli" "Shirts: red, blue, green, gold, white" \
-  "Hometowns: Bath, Derby, Leeds, Ripon, York")" = "881724742 113826"
-test "$(sum_of "Runners: $(seq -s, -f r%g 8)" "Bibs (with *): $(seq -s, 8)")" = "3807963760 119376"
+check "" "2780883140 12871" "2780883140 12871" "Runners: Ann, Bob"
+check "2 3 8 10 11 18 19" "3112174627 17625" "1735440080 21529" \
+  "Runners: Ann, Bob" "Start times: 9:00, 9:05"
+check "6 8 14" "2612453220 39887" "2873019841 43838" \
+  "Runners: Ann, Bob, Cara" "Best time (h:mm): 1:20, 1:31, 1:45"
+check "6 12 13" "1804313613 99711" "3710726847 110237" "Runners: Ann, Bob, Cara, Dev, Eli" \
+  "Shirts: red, blue, green, gold, white" "Hometowns: Bath, Derby, Leeds, Ripon, York"
+check "" "3807963760 119376" "3807963760 119376" \
+  "Runners: $(seq -s, -f r%g 8)" "Bibs (with *): $(seq -s, 8)"
