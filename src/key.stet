@@ -42,7 +42,7 @@ pub fn explain(shape: Shape, clues: [Clue], deductions: [Deduction]) -> List<Ste
   steps
 }
 
-fn finding_of(mark: Mark) -> Finding {
+pub fn finding_of(mark: Mark) -> Finding {
   Finding { subject: mark.subject, others: [mark.other], is_tick: mark.is_tick }
 }
 

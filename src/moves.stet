@@ -17,6 +17,12 @@ pub table Level | last_move: Int {
   hard          | 5
 }
 
+pub table next_easier(level: Level) -> Level? {
+  :easy   => none
+  :medium => :easy
+  :hard   => :medium
+}
+
 // What a reader has marked so far.
 type Marks { made: Set<Mark> }
 
@@ -141,4 +147,38 @@ fn Reader.can_cross_rest(self, marks: Marks, item: Item, other: Item) -> Bool {
 
 fn is_box(shape: Shape, item: Item, other: Item) -> Bool {
   shape.has(item) and shape.has(other) and item.category != other.category
+}
+
+// True if these findings leave some entry with no place, and the reader has no move that adds to
+// them.
+pub fn Reader.is_stuck_at(self, findings: [Finding]) -> Bool {
+  marks = Marks.of(@shape, findings)
+  @has_no_move(marks) and not has_all_places(@shape, marks)
+}
+
+fn Reader.has_no_move(self, marks: Marks) -> Bool {
+  every category in 0..@shape.categories {
+    every index in 0..@shape.runners { @has_no_move_for(marks, Item { category, index }) }
+  }
+}
+
+fn Reader.has_no_move_for(self, marks: Marks, item: Item) -> Bool {
+  every category in 0..@shape.categories {
+    category == item.category or every index in 0..@shape.runners {
+      not @has_new_move(marks, item, Item { category, index }, true)
+        and not @has_new_move(marks, item, Item { category, index }, false)
+    }
+  }
+}
+
+fn Reader.has_new_move(self, marks: Marks, item: Item, other: Item, is_tick: Bool) -> Bool {
+  not marks.has(item, other, is_tick) and @has_move(marks, item, other, is_tick)
+}
+
+fn has_all_places(shape: Shape, marks: Marks) -> Bool {
+  every category in 1..shape.categories {
+    every index in 0..shape.runners {
+      any place in 0..shape.runners { marks.has(Item { category, index }, place_item(place), true) }
+    }
+  }
 }

@@ -1,3 +1,4 @@
+import ./maker
 import ./model { ann, blue, bob, cara, clue, green, red, small }
 import ./steps { Ground }
 
@@ -79,4 +80,24 @@ test "a step only has the marks of the earlier steps that it cites" {
   expect reader.can_follow([placed, next])
   expect not reader.can_follow([next, placed])
   expect not reader.can_follow([placed, Step { ..next, grounds: [] }])
+}
+
+test "a reader is stuck just where the model's moves run out short of the end" {
+  shape = Shape { runners: 4, categories: 4 }
+  for seed in 0..30 {
+    clues = maker.draft(shape, u64(seed)).clues
+    needed = Level.from_name(model.level_name(shape, clues)) else panic("it's a level")
+    for level in Level.all {
+      reader = Reader { level, shape, clues }
+      for last_move in 3..=5 {
+        marked = model.marked_by(shape, clues, last_move)
+        findings =
+          marked.map((pair, is_tick) => Finding { subject: pair.0, others: [pair.1], is_tick })
+        has_run_out = marked.size >= model.marked_by(shape, clues, level.last_move).size
+        expect reader.is_stuck_at(findings) == (has_run_out and last_move < needed.last_move)
+      }
+
+      expect not reader.is_stuck_at([])
+    }
+  }
 }

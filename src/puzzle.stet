@@ -44,6 +44,7 @@ pub type Flaw =
   | unsayable_step
   | unfinished_key
   | key_above_level
+  | level_too_high
 
 pub fn make(shape: Shape, seed: u64) -> Puzzle uses nothing {
   claim result.shape == shape
@@ -69,6 +70,10 @@ fn check(shape: Shape, draft: Draft, level: Level, steps: [Step]) -> Puzzle {
   if not steps.all(step => step.is_sayable(shape)) { fail Flaw.unsayable_step }
   if not places_everyone(shape, answer, steps) { fail Flaw.unfinished_key }
   if not keeps_to_level(Reader { level, shape, clues }, steps) { fail Flaw.key_above_level }
+  if moves.next_easier(level) is some(easier)
+      and not gets_stuck(Reader { level: easier, shape, clues }) {
+    fail Flaw.level_too_high
+  }
 
   // So the key is itself the reason why no other table fits.
   prove every table: Table {
@@ -112,6 +117,12 @@ fn all_follow(shape: Shape, clues: [Clue], steps: [Step]) -> Bool {
 fn keeps_to_level(reader: Reader, steps: [Step]) -> Bool {
   reader.can_follow(steps)
     and (reader.level != :easy or steps.all(step => is_about_clue_or_places(step)))
+}
+
+// The solver only proposes where the reader gets stuck.
+fn gets_stuck(reader: Reader) -> Bool {
+  deductions = solver.solve(reader.shape, reader.clues, reader.level).deductions
+  reader.is_stuck_at(deductions.map(each => key.finding_of(each.mark)))
 }
 
 // True if the step cites no other step, or finds something about places.

@@ -1,3 +1,4 @@
+import ./model
 import ./steps { Finding, Ground }
 
 const shape = Shape { runners: 4, categories: 3 }
@@ -74,6 +75,17 @@ test "a key that goes beyond the level is refused" {
   (seed, level) = each((6, Level.easy), (18, Level.easy), (1, Level.easy), (1, Level.medium))
   made = make(club, u64(seed))
   expect check(club, made.draft(), level, made.usual_key()) fails :key_above_level
+}
+
+test "a level is refused if an easier one solves the puzzle" {
+  (seed, level) = each((6, Level.medium), (6, Level.hard), (18, Level.hard))
+  made = make(club, u64(seed))
+  expect check(club, made.draft(), level, made.steps) fails :level_too_high
+}
+
+test "a puzzle has the level that the model gives its clues" (seed: u64) {
+  made = make(Shape { runners: each(2, 4), categories: each(2, 4) }, seed)
+  expect made.level.name == model.level_name(made.shape, made.clues)
 }
 
 test "the club's puzzle 6 gets a new key, but an easy key that kept to its level stays" {
