@@ -1,17 +1,19 @@
 // A puzzle in the editor's words: all that the text and the pages show.
 import unicode
 import ./categories { Categories }
+import ./moves { Level }
 import ./puzzle { Puzzle }
 import ./race { Table }
 import ./wording
 
 // What readers get. It has no answer, so a page that's drawn from it can't give one away.
-pub data Handout { title: Text, seed: u64, names: Categories, clues: List<Text> }
+pub data Handout { title: Text, seed: u64, level: Level, names: Categories, clues: List<Text> }
 
 pub type Edition { pub readonly handout: Handout, pub readonly steps: List<Text>, checked: Puzzle }
-  // It's the puzzle that its number makes.
+  // It's the puzzle that its number makes, and shows the level that was checked.
   claim @checked == puzzle.make(@handout.names.shape(), @handout.seed)
   claim @checked.shape == @handout.names.shape()
+  claim @handout.level == @checked.level
 
   // It words each clue and step that was checked, in the same order, and no others.
   claim @handout.clues.size == @checked.clues.size
@@ -30,7 +32,7 @@ pub fn make(title: Str, names: Categories, seed: u64) -> Edition uses nothing {
   checked = puzzle.make(names.shape(), seed)
   clues = checked.clues.map(clue => wording.clue(names, clue))
   steps = checked.steps.map(step => wording.step(names, checked.clues, step))
-  Edition { handout: Handout { title, seed, names, clues }, steps, checked }
+  Edition { handout: Handout { title, seed, level: checked.level, names, clues }, steps, checked }
 }
 
 // The finishing table: a row for each place, with an entry of each category.
@@ -65,7 +67,7 @@ pub fn Edition.text(self) -> Text uses nothing {
   lists = @handout.names.all[1..].map(each => "{each.heading}: {each.entries.join(", ")}")
   table = [@handout.names.all.map(category => category.heading)] + @result_rows()
   sections = [
-    "{@handout.title} (puzzle {@handout.seed})",
+    "{@handout.title} (puzzle {@handout.seed}, {@handout.level.name})",
     lists.join("\n"),
     wording.conventions.join("\n"),
     "CLUES\n{numbered(@handout.clues)}",

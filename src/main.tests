@@ -13,7 +13,7 @@ fn with_tool(scene: fn()) {
 }
 
 fn number_in(printed: Str) -> Text {
-  printed.lines()[0].trim_prefix("Who Won the Race? (puzzle ").trim_suffix(")")
+  printed.lines()[0].trim_prefix("Who Won the Race? (puzzle ").cut(',').0
 }
 
 const club_puzzle: [u8] = embed "../test/club-1.txt"
@@ -21,7 +21,22 @@ const club_puzzle: [u8] = embed "../test/club-1.txt"
 test "it prints the clues, the result and the key" with scenarios {
   with_tool(() => {
     expect run_command("club --seed 1") == CommandResult { stdout: club_puzzle.utf8_lossy() }
-    expect run_command("club --seed 1 --title Relay").stdout.starts_with("Relay (puzzle 1)\n")
+    expect run_command("club --seed 1 --title Relay").stdout.starts_with("Relay (puzzle 1, easy)\n")
+  })
+}
+
+const club_example: [u8] = embed "../examples/club.txt"
+
+test "the text and both pages show the level" with scenarios {
+  (seed, level) = each((1, "hard"), (6, "easy"), (18, "medium"))
+  with_tool(() => {
+    write_file("example", club_example)
+    ran = run_command("example --seed {seed} --page page.svg --key key.svg")
+    expect ran.stdout.starts_with("Who Won the Race? (puzzle {seed}, {level})\n")
+
+    subtitle = "Puzzle {seed}, {level}. Use the clues to work out who finished where."
+    expect (read_file("page.svg") else "").contains(">{subtitle}<")
+    expect (read_file("key.svg") else "").contains(">The key to puzzle {seed}, {level}.<")
   })
 }
 
@@ -37,8 +52,10 @@ test "a fresh puzzle's pages have its number, and it makes them both again" with
   with_tool(() => {
     fresh = run_command("club --page page.svg --key key.svg")
     seed = number_in(fresh.stdout)
-    expect (read_file("page.svg") else "").contains(">Puzzle {seed}. ")
-    expect (read_file("key.svg") else "").contains(">The key to puzzle {seed}.<")
+    level =
+      fresh.stdout.lines()[0].trim_prefix("Who Won the Race? (puzzle {seed}, ").trim_suffix(")")
+    expect (read_file("page.svg") else "").contains(">Puzzle {seed}, {level}. ")
+    expect (read_file("key.svg") else "").contains(">The key to puzzle {seed}, {level}.<")
 
     // An editor may only ask for the key when the next issue is due.
     expect run_command("club --seed {seed} --key later-key.svg") == fresh

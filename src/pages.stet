@@ -25,7 +25,8 @@ pub fn puzzle(handout: Handout) -> Text uses nothing {
   }
 
   names = handout.names
-  subtitle = "Puzzle {handout.seed}. Use the clues to work out who finished where."
+  subtitle =
+    "Puzzle {handout.seed}, {handout.level.name}. Use the clues to work out who finished where."
   var page = Sheet.new(handout.title, subtitle, max(staircase.width(names), table_width(names)))
 
   page.heading("CLUES")
@@ -54,7 +55,7 @@ pub fn key(made: Edition) -> Text uses nothing {
   }
 
   names = made.handout.names
-  subtitle = "The key to puzzle {made.handout.seed}."
+  subtitle = "The key to puzzle {made.handout.seed}, {made.handout.level.name}."
   var page = Sheet.new(made.handout.title, subtitle, table_width(names))
   draw_table(edit page, names, made.result_rows())
   page.y += gap

@@ -57,18 +57,21 @@ test "the page says what each of the clues' terms means" {
   expect words_of(puzzle(made_from(club, 1).handout), "notes") == [meanings.join(" ")]
 }
 
-test "the page has its title and its number, and no words that give more away" (seed: u64) {
-  svg = puzzle(made_from(club, seed).handout)
-  top = "Race Puzzle {seed}. Use the clues to work out who finished where. CLUES"
+test "the page has its title, number and level, and no words that give more away" (seed: u64) {
+  handout = made_from(club, seed).handout
+  svg = puzzle(handout)
+  top =
+    "Race Puzzle {seed}, {handout.level.name}. Use the clues to work out who finished where. CLUES"
   parts = ["notes", "clue", "labels", "table"].flat_map(class => words_of(svg, class))
   expect words_in(svg) == "{top} {parts.join(" ")}"
 }
 
-test "the key has the same title and number, and says what a tick means" (seed: u64) {
-  svg = key(made_from(club, seed))
+test "the key has the same title, number and level, and says what a tick means" (seed: u64) {
+  made = made_from(club, seed)
+  svg = key(made)
   expect words_in(svg)
     == [
-      "Race The key to puzzle {seed}.",
+      "Race The key to puzzle {seed}, {made.handout.level.name}.",
       words_of(svg, "table")[0],
       "HOW TO WORK IT OUT",
       "A tick also crosses out the rest of its row and column in that block of the grid.",

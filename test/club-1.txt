@@ -1,4 +1,4 @@
-Who Won the Race? (puzzle 1)
+Who Won the Race? (puzzle 1, easy)
 
 Runners: Ann, Bob, Cara
 Shirts: red, blue, green

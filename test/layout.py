@@ -13,6 +13,7 @@ SMALLEST_TEXT = 8  # six points
 LEAST_CONTRAST = 4.5  # what WCAG asks of body text
 SMALLEST_TITLE = 18
 SMALLEST_BOX = 19  # five millimeters
+LEVELS = ["easy", "medium", "hard"]
 
 
 def check_text_is_legible(drawing):
@@ -62,7 +63,7 @@ def check_reads_downward(lines):
 def check_title(drawing, title):
     """The whole title is at the top in large type, with its subtitle and then all else below it."""
     texts = drawing.find("text")
-    count = next(at for at, text in enumerate(texts) if re.match(r"(The key to p|P)uzzle \d+\.", text.words))
+    count = next(at for at, text in enumerate(texts) if re.match(r"(The key to p|P)uzzle \d+, ", text.words))
     lines, subtitle = texts[:count], texts[count]
     assert " ".join(line.words for line in lines) == title
     assert all(line.size >= SMALLEST_TITLE for line in lines), f"too small a title: {lines}"
@@ -183,7 +184,7 @@ def check_pages(categories, seed, title="Who Won the Race?"):
     options = ["--seed", str(seed), "--title", title, "--page", "page.svg", "--key", "key.svg"]
     printed = subprocess.check_output([os.environ["PROGRAM"], "club.txt", *options], encoding="utf-8")
     page, key = Drawing("page.svg"), Drawing("key.svg")
-    assert printed.startswith(f"{title} (puzzle {seed})\n")
+    assert printed.split("\n")[0] in [f"{title} (puzzle {seed}, {level})" for level in LEVELS]
     for drawing in [page, key]:
         check_title(drawing, title)
         check_text_is_legible(drawing)

@@ -4,13 +4,14 @@ set -e
 
 # Checks puzzles 0 to 19 of some categories. $1 lists those whose keys had to change when levels came.
 # $2 is the sum of all but those keys, from the version before levels, and $3 is the sum of it all.
+# Both leave out the name of the level, which that version didn't print.
 check() {
   rekeyed=$1 kept_sum=$2 whole_sum=$3
   shift 3
   printf '%s\n' "$@" > categories.txt
   rm -f kept whole
   for seed in $(seq 0 19); do
-    "$PROGRAM" categories.txt --seed "$seed" > out
+    "$PROGRAM" categories.txt --seed "$seed" | sed -E '1s/, (easy|medium|hard)\)$/)/' > out
     cat out >> whole
     case " $rekeyed " in
       *" $seed "*) sed '/^KEY$/,$d' out >> kept ;;
