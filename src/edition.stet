@@ -1,6 +1,7 @@
 // A puzzle in the editor's words: all that the text and the pages show.
 import unicode
 import ./categories { Categories }
+import ./choice { Match, Wish }
 import ./moves { Level }
 import ./puzzle { Puzzle }
 import ./race { Table }
@@ -25,11 +26,18 @@ pub type Edition { pub readonly handout: Handout, pub readonly steps: List<Text>
     @steps[at] == wording.step(@handout.names, @checked.clues, step)
   }
 
-pub fn make(title: Str, names: Categories, seed: u64) -> Edition uses nothing {
-  claim result.handout.title == title and result.handout.names == names
-  claim result.handout.seed == seed
+// Words the first puzzle from number `start` on that meets the wish.
+pub fn make(title: Str, names: Categories, start: u64, wish: Wish = Wish {}) -> Edition
+    uses nothing {
+  claim if succeeds {
+    result.handout.title == title and result.handout.names == names
+  }
 
-  checked = puzzle.make(names.shape(), seed)
+  claim if succeeds {
+    result.handout.seed == choice.first_match(names.shape(), start, wish).seed
+  }
+
+  Match { seed, made: checked } = choice.first_match(names.shape(), start, wish)
   clues = checked.clues.map(clue => wording.clue(names, clue))
   steps = checked.steps.map(step => wording.step(names, checked.clues, step))
   Edition { handout: Handout { title, seed, level: checked.level, names, clues }, steps, checked }

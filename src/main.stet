@@ -2,7 +2,9 @@ import cli
 import io
 import system
 import ./categories
+import ./choice { Wish }
 import ./edition
+import ./moves { Level }
 import ./output { Output }
 import ./pages
 import ./wording
@@ -14,12 +16,31 @@ type Title = Text
   where not categories.shows_nothing(it) and categories.is_printable(it),
     "has to be one line of text"
 
+// It's read by hand so that no number is too large. One that's clamped is still more than any
+// puzzle has.
+data ClueLimit { most: Size }
+
+ClueLimit is Shown {
+  fn text(self) -> Text { "{@most}" }
+}
+
+ClueLimit is FromText {
+  misfit = "has to be a whole number from 1 up"
+
+  fn read(text: Str) -> ClueLimit? {
+    most = try text.bytes.parse_size_clamped()
+    if most >= 1 { ClueLimit { most } } else { none }
+  }
+}
+
 // Invents a race, and prints a logic puzzle about it, with its result and its key.
 data Options {
   file: cli.File,                      // a category on each line, as in "Runners: Ann, Bob, Cara"
   page: cli.File?,                     // save the clues and the marking grid as SVG
   key: cli.File?,                      // save the result and the deductions as SVG
-  seed: u64?,                          // make puzzle number N, and not a fresh one
+  seed: u64?,                          // make puzzle number N, or start the search there
+  level: Level?,                       // search for a puzzle of this level
+  max_clues: ClueLimit?,               // search for a puzzle with N clues or fewer
   title: Title = "Who Won the Race?",  // the heading
 }
 
@@ -28,10 +49,20 @@ Options is cli.Cli {
   page as "--page FILE",
   key as "--key FILE",
   seed as "--seed N",
+  level as "--level",
+  max_clues as "--max-clues N",
   title as "--title TEXT"
 }
 
-type Failure = bad_categories(Text) | bad_files(Text) | not_written(Text)
+fn Options.wish(self) -> Wish { Wish { level: @level, max_clues: @max_clues?.most } }
+
+// A search starts early enough that the last number that it may try is short too.
+fn fresh_start(wish: Wish) -> u64 {
+  later_tries = if wish == Wish {} { 0 } else { choice.tries - 1 }
+  u64(Random.below(fresh_seeds - later_tries))
+}
+
+type Failure = bad_categories(Text) | no_match(Text) | bad_files(Text) | not_written(Text)
 
 const same_outputs = "--page and --key name the same file"
 
@@ -41,9 +72,12 @@ claim never uses Output.save except [run]
 claim never uses Output.put_back except [run]
 
 fn run(options: Options) {
-  // A run makes one edition, with the number that was asked for.
+  // A run makes one edition, from the number, level and length that were asked for.
   claim edition.make.calls.size <= 1
-  claim before edition.make(seed: seed) { options.seed is none or options.seed == seed }
+  claim before edition.make(start: start) { options.seed is none or options.seed == start }
+  claim before edition.make(wish: asked) {
+    asked.level == options.level and asked.max_clues == options.max_clues?.most
+  }
 
   // Its categories have been searched for a sentence with two meanings.
   claim before edition.make(names: chosen) { wording.double_meaning(chosen) is none }
@@ -70,7 +104,11 @@ fn run(options: Options) {
   refuse_same(options.key, options.file, "--key would overwrite the categories")
   refuse_same(options.key, options.page, same_outputs)
 
-  made = edition.make(options.title, names, options.seed else u64(Random.below(fresh_seeds)))
+  wish = options.wish()
+  made = edition.make(options.title, names, options.seed else fresh_start(wish), wish) catch e {
+    fail Failure.no_match(e.message())
+  }
+
   var page = options.page.map(file => Output(file, pages.puzzle(made.handout)))
   var key = options.key.map(file => Output(file, pages.key(made)))
   save_both(edit page, edit key) catch failure {
@@ -124,7 +162,7 @@ fn main() -> u8 {
   options = cli.read<Options>("race") catch e { return cli.report(e) }
   run(options) catch failure {
     return match failure {
-      :bad_categories(message) => report_error(1, message)
+      :bad_categories(message) | :no_match(message) => report_error(1, message)
       :bad_files(message) => report_error(2, message)
       :not_written(message) => report_error(3, message)
     }

@@ -65,6 +65,87 @@ test "a fresh puzzle's pages have its number, and it makes them both again" with
   })
 }
 
+const four = "Runners: Ann, Bob, Cara, Dev\nShirt colors: red, blue, green, gold\n"
+const four_with_towns = four + "Hometowns: Bath, Derby, Leeds, Ripon\n"
+const three = "Runners: Ann, Bob, Cara\nShirt colors: red, blue, green\n"
+const chosen_puzzles = embed "../test/chosen/"
+
+test "it gives the first match, and that number alone remakes the text and both pages"
+    with scenarios {
+  (text, options, seed) = each(
+    (three, "--seed 4", 4),
+    (four, "--seed 1 --level hard", 13),
+    (four, "--seed 2 --level medium --max-clues 6", 16),
+    (three, "--seed 18446744073709551614 --level easy", 0),
+    (four_with_towns, "--seed 436 --max-clues 6", 635),
+    (three, "--seed 4 --max-clues 99999999999999999999999", 4),
+  )
+  (_, printed) = chosen_puzzles.first_where(each => each.0 == "{seed}.txt") else panic("it's there")
+  with_tool(() => {
+    write_file("c", text)
+    found = run_command("c {options} --page page.svg --key key.svg")
+    expect found == CommandResult { stdout: printed.utf8_lossy() }
+    expect run_command("c --seed {seed} --page later-page.svg --key later-key.svg") == found
+    expect read_file("later-page.svg") == read_file("page.svg")
+    expect read_file("later-key.svg") == read_file("key.svg")
+  })
+}
+
+test "with no match it prints and saves nothing, and gives each level's fewest clues"
+    with scenarios {
+  (text, options, ending) = each(
+    (three, "--seed 1 --level hard", "1 (fewest clues: easy 3, medium 3, hard none)"),
+    (three, "--seed 1 --level easy --max-clues 1", "1 (fewest clues: easy 3, medium 3, hard none)"),
+    (four_with_towns, "--seed 435 --max-clues 6", "435 (fewest clues: easy 7, medium 7, hard 7)"),
+  )
+  with_tool(() => {
+    write_file("c", text)
+    write_file("page.svg", "last month's")
+    before = all_files()
+    expect run_command("c {options} --page page.svg --key key.svg") == CommandResult {
+      exit_code: 1,
+      stderr: "race: no match in 200 puzzles from number {ending}\n",
+    }
+
+    expect all_files() == before
+  })
+}
+
+test "a bad level or number of clues is refused" with scenarios {
+  with_tool(() => {
+    for (option, values) in [
+      ("--level", "tricky,Easy,e,1,"),
+      ("--max-clues", "0,00,-1,2.5,1e3,six,"),
+    ] {
+      for value in values.split(',') {
+        ran = run_command("club {option}={value}")
+        expect ran.exit_code == 2 and ran.stdout == "" and ran.stderr.contains(option)
+      }
+    }
+  })
+}
+
+test "a fresh search finds a short number that makes its puzzle again" with scenarios {
+  with_tool(() => {
+    fresh = run_command("club --level medium")
+    seed = number_in(fresh.stdout)
+    expect seed.size <= 6 and fresh.stdout.contains("(puzzle {seed}, medium)\n")
+    expect run_command("club --seed {seed}") == fresh
+  })
+}
+
+type HighestDraw {}
+
+HighestDraw is Random {
+  fn below(self, n: Int) -> Int { n - 1 }
+  fn bytes(self, n: Int) -> List<u8> { List.filled(n, u8(255)) }
+}
+
+test "the last number that a fresh run can try is 999,999" with Random = HighestDraw {} {
+  expect fresh_start(Wish {}) == 999_999
+  expect fresh_start(each(Wish { level: :hard }, Wish { max_clues: 9 })) + 199 == 999_999
+}
+
 test "each mistake has its message and its exit code" with scenarios {
   with_tool(() => {
     message = "race: line 2: there are 2 entries here, but 3 in the first category\n"
