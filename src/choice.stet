@@ -31,8 +31,31 @@ pub fn NoMatch.message(self) -> Text {
 }
 
 pub fn first_match(shape: Shape, start: u64, wish: Wish) -> Match uses nothing {
+  // It gives a puzzle that meets the wish, with its own number, which is one of the 200.
+  claim if succeeds {
+    result.made == puzzle.make(shape, result.seed) and result.made.shape == shape
+  }
+
+  claim if succeeds { wish.is_met_by(result.made) and result.seed -% start < 200 }
+
+  // It passes over no match, and only fails if there's none.
+  claim if succeeds {
+    every at in 0..Int(result.seed -% start) {
+      not wish.is_met_by(puzzle.make(shape, start +% u64(at)))
+    }
+  }
+
+  claim if fails {
+    every at in 0..200 { not wish.is_met_by(puzzle.make(shape, start +% u64(at))) }
+  }
+
+  // So a number alone always gives its own puzzle.
+  claim if wish.level is none and wish.max_clues is none { succeeds and result.seed == start }
+
   var fewest_clues = Map<Level, Size>()
   for tried in 0..tries {
+    invariant every at in 0..tried { not wish.is_met_by(puzzle.make(shape, start +% u64(at))) }
+
     seed = start +% u64(tried)  // After the largest number comes 0.
     made = puzzle.make(shape, seed)
     if wish.is_met_by(made) { return Match { seed, made } }

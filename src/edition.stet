@@ -37,6 +37,11 @@ pub fn make(title: Str, names: Categories, start: u64, wish: Wish = Wish {}) -> 
     result.handout.seed == choice.first_match(names.shape(), start, wish).seed
   }
 
+  claim if succeeds { result.handout.seed -% start < 200 }
+  claim if wish.level is none and wish.max_clues is none {
+    succeeds and result.handout.seed == start
+  }
+
   Match { seed, made: checked } = choice.first_match(names.shape(), start, wish)
   clues = checked.clues.map(clue => wording.clue(names, clue))
   steps = checked.steps.map(step => wording.step(names, checked.clues, step))

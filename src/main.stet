@@ -58,6 +58,9 @@ fn Options.wish(self) -> Wish { Wish { level: @level, max_clues: @max_clues?.mos
 
 // A search starts early enough that the last number that it may try is short too.
 fn fresh_start(wish: Wish) -> u64 {
+  claim result < 1_000_000
+  claim if wish.level is not none or wish.max_clues is not none { result + 199 < 1_000_000 }
+
   later_tries = if wish == Wish {} { 0 } else { choice.tries - 1 }
   u64(Random.below(fresh_seeds - later_tries))
 }
@@ -77,6 +80,11 @@ fn run(options: Options) {
   claim before edition.make(start: start) { options.seed is none or options.seed == start }
   claim before edition.make(wish: asked) {
     asked.level == options.level and asked.max_clues == options.max_clues?.most
+  }
+
+  // A fresh puzzle's number is below a million, even after a search.
+  claim before io.write_stdout(_) {
+    last edition.make returned made and (options.seed is not none or made.handout.seed < 1_000_000)
   }
 
   // Its categories have been searched for a sentence with two meanings.
