@@ -17,12 +17,6 @@ pub table Level | last_move: Int {
   hard          | 5
 }
 
-pub table next_easier(level: Level) -> Level? {
-  :easy   => none
-  :medium => :easy
-  :hard   => :medium
-}
-
 // What a reader has marked so far.
 type Marks { made: Set<Mark> }
 
@@ -41,6 +35,15 @@ fn Marks.has(self, item: Item, other: Item, is_tick: Bool) -> Bool {
 
 // A tick also crosses out the rest of its row and column.
 fn Marks.add(edit self, shape: Shape, item: Item, other: Item, is_tick: Bool) {
+  claim every full: Marks {
+    if is_box(shape, item, other)
+        and has_crosses_beside_ticks(shape, full)
+        and is_within(old self, full)
+        and full.has(item, other, is_tick) {
+      is_within(self, full)
+    }
+  }
+
   _ = @made.add(mark_of(item, other, is_tick))
   if not is_tick { return }
 
@@ -51,6 +54,13 @@ fn Marks.add(edit self, shape: Shape, item: Item, other: Item, is_tick: Bool) {
 }
 
 fn Marks.of(shape: Shape, findings: [Finding]) -> Marks {
+  claim every full: Marks {
+    if has_crosses_beside_ticks(shape, full)
+        and (every found in findings { shows(shape, full, found) }) {
+      is_within(result, full)
+    }
+  }
+
   var marks = Marks { made: Set() }
   for found in findings {
     for other in found.others { marks.add(shape, found.subject, other, found.is_tick) }
@@ -152,8 +162,21 @@ fn is_box(shape: Shape, item: Item, other: Item) -> Bool {
 // True if these findings leave some entry with no place, and the reader has no move that adds to
 // them.
 pub fn Reader.is_stuck_at(self, findings: [Finding]) -> Bool {
+  // Then no key that the reader can follow places every entry, whatever order it takes things in.
+  claim every key: List<Step> {
+    if result and @can_follow(key) { not ticks_all_places(@shape, key) }
+  }
+
   marks = Marks.of(@shape, findings)
-  @has_no_move(marks) and not has_all_places(@shape, marks)
+  if not @has_no_move(marks) or has_all_places(@shape, marks) { return false }
+
+  prove every key: List<Step> {
+    if @can_follow(key) { not ticks_all_places(@shape, key) }
+  } by {
+    places_stay_within(self, marks, key)
+  }
+
+  true
 }
 
 fn Reader.has_no_move(self, marks: Marks) -> Bool {
@@ -177,8 +200,144 @@ fn Reader.has_new_move(self, marks: Marks, item: Item, other: Item, is_tick: Boo
 
 fn has_all_places(shape: Shape, marks: Marks) -> Bool {
   every category in 1..shape.categories {
-    every index in 0..shape.runners {
-      any place in 0..shape.runners { marks.has(Item { category, index }, place_item(place), true) }
+    every index in 0..shape.runners { has_a_place(shape, marks, Item { category, index }) }
+  }
+}
+
+fn has_a_place(shape: Shape, marks: Marks, item: Item) -> Bool {
+  any place in 0..shape.runners { marks.has(item, place_item(place), true) }
+}
+
+// True if, for each entry, some step ticks a place.
+pub spec fn ticks_all_places(shape: Shape, key: [Step]) -> Bool {
+  every category in 1..shape.categories {
+    every index in 0..shape.runners { ticks_a_place(shape, key, Item { category, index }) }
+  }
+}
+
+pub spec fn ticks_a_place(shape: Shape, key: [Step], item: Item) -> Bool {
+  any place in 0..shape.runners {
+    any step in key {
+      step.finding.is_tick and step.finding.covers(item, place_item(place))
+    }
+  }
+}
+
+spec fn is_within(marks: Marks, full: Marks) -> Bool {
+  every mark: Mark { not marks.made.has(mark) or full.made.has(mark) }
+}
+
+spec fn shows(shape: Shape, marks: Marks, found: Finding) -> Bool {
+  every other in found.others {
+    is_box(shape, found.subject, other) and marks.has(found.subject, other, found.is_tick)
+  }
+}
+
+spec fn has_crosses_beside_ticks(shape: Shape, marks: Marks) -> Bool {
+  every item: Item, other: Item, index: Size {
+    if is_box(shape, item, other) and marks.has(item, other, true) and index < shape.runners {
+      (index == other.index or marks.has(item, Item { ..other, index }, false))
+        and (index == item.index or marks.has(Item { ..item, index }, other, false))
+    }
+  }
+}
+
+// No move adds to `full`, so none gets outside it from a part of it.
+proof fn move_stays_within(
+  reader: Reader,
+  full: Marks,
+  marks: Marks,
+  item: Item,
+  other: Item,
+  is_tick: Bool,
+) {
+  require reader.has_no_move(full) and is_within(marks, full) and is_box(reader.shape, item, other)
+  claim if reader.has_move(marks, item, other, is_tick) { full.has(item, other, is_tick) }
+
+  prove reader.has_no_move_for(full, item)
+  prove not reader.has_new_move(full, item, other, is_tick)
+  prove if reader.has_move(marks, item, other, is_tick) {
+    reader.has_move(full, item, other, is_tick)
+  }
+}
+
+proof fn last_box_stays_within(reader: Reader, full: Marks, marks: Marks, item: Item, other: Item) {
+  require reader.has_no_move(full) and is_within(marks, full) and is_box(reader.shape, item, other)
+  claim if reader.can_cross_rest(marks, item, other) { full.has(item, other, true) }
+
+  if reader.can_cross_rest(marks, item, other) {
+    prove every index in 0..reader.shape.runners {
+      index == other.index or full.has(item, Item { ..other, index }, false)
+    } by {
+      move_stays_within(reader, full, marks, item, Item { ..other, index }, false)
+      move_stays_within(reader, full, marks, Item { ..other, index }, item, false)
+    }
+
+    move_stays_within(reader, full, full, item, other, true)
+  }
+}
+
+proof fn finding_stays_within(reader: Reader, full: Marks, marks: Marks, found: Finding) {
+  require reader.has_no_move(full) and is_within(marks, full) and reader.can_find(marks, found)
+  claim shows(reader.shape, full, found)
+
+  prove every other in found.others {
+    is_box(reader.shape, found.subject, other) and full.has(found.subject, other, found.is_tick)
+  } by {
+    prove reader.can_conclude(marks, found.subject, other, found.is_tick)
+    move_stays_within(reader, full, marks, found.subject, other, found.is_tick)
+    move_stays_within(reader, full, marks, other, found.subject, found.is_tick)
+    last_box_stays_within(reader, full, marks, found.subject, other)
+    last_box_stays_within(reader, full, marks, other, found.subject)
+  }
+}
+
+proof fn ticks_get_their_crosses(reader: Reader, full: Marks) {
+  require reader.has_no_move(full)
+  claim has_crosses_beside_ticks(reader.shape, full)
+
+  prove every item: Item, other: Item, index: Size {
+    if is_box(reader.shape, item, other)
+        and full.has(item, other, true)
+        and index < reader.shape.runners {
+      (index == other.index or full.has(item, Item { ..other, index }, false))
+        and (index == item.index or full.has(Item { ..item, index }, other, false))
+    }
+  } by {
+    move_stays_within(reader, full, full, item, Item { ..other, index }, false)
+    move_stays_within(reader, full, full, other, Item { ..item, index }, false)
+  }
+}
+
+// The first `count` steps of a key that the reader can follow find nothing outside `full`.
+proof fn key_stays_within(reader: Reader, full: Marks, key: [Step], count: Int) {
+  require 0 <= count <= key.size <= Size.max_items()
+  require reader.has_no_move(full) and reader.can_follow(key)
+  claim every at in 0..count { shows(reader.shape, full, key[at].finding) }
+
+  if count > 0 {
+    last = count - 1
+    key_stays_within(reader, full, key, last)
+    ticks_get_their_crosses(reader, full)
+    cited = cited_by(key[last], key[..last])
+    prove every found in cited { shows(reader.shape, full, found) }
+    finding_stays_within(reader, full, Marks.of(reader.shape, cited), key[last].finding)
+  }
+}
+
+proof fn places_stay_within(reader: Reader, full: Marks, key: [Step]) {
+  require key.size <= Size.max_items()
+  require reader.has_no_move(full) and reader.can_follow(key)
+  claim if ticks_all_places(reader.shape, key) { has_all_places(reader.shape, full) }
+
+  key_stays_within(reader, full, key, key.size)
+  if ticks_all_places(reader.shape, key) {
+    prove every category in 1..reader.shape.categories {
+      every index in 0..reader.shape.runners {
+        has_a_place(reader.shape, full, Item { category, index })
+      }
+    } by {
+      prove ticks_a_place(reader.shape, key, Item { category, index })
     }
   }
 }

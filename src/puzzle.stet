@@ -37,6 +37,14 @@ pub type Puzzle {
   claim Reader { level: @level, shape: @shape, clues: @clues }.can_follow(@steps)
   claim if @level == :easy { @steps.all(step => is_about_clue_or_places(step)) }
 
+  // No key that only uses an easier level's moves does.
+  claim every easier: Level, other_key: List<Step> {
+    if easier.last_move < @level.last_move
+        and Reader { level: easier, shape: @shape, clues: @clues }.can_follow(other_key) {
+      not moves.ticks_all_places(@shape, other_key)
+    }
+  }
+
 pub type Flaw =
   | wrong_answer
   | unneeded_clue
@@ -70,10 +78,7 @@ fn check(shape: Shape, draft: Draft, level: Level, steps: [Step]) -> Puzzle {
   if not steps.all(step => step.is_sayable(shape)) { fail Flaw.unsayable_step }
   if not places_everyone(shape, answer, steps) { fail Flaw.unfinished_key }
   if not keeps_to_level(Reader { level, shape, clues }, steps) { fail Flaw.key_above_level }
-  if moves.next_easier(level) is some(easier)
-      and not gets_stuck(Reader { level: easier, shape, clues }) {
-    fail Flaw.level_too_high
-  }
+  if not needs_level(shape, clues, level) { fail Flaw.level_too_high }
 
   // So the key is itself the reason why no other table fits.
   prove every table: Table {
@@ -117,6 +122,19 @@ fn all_follow(shape: Shape, clues: [Clue], steps: [Step]) -> Bool {
 fn keeps_to_level(reader: Reader, steps: [Step]) -> Bool {
   reader.can_follow(steps)
     and (reader.level != :easy or steps.all(step => is_about_clue_or_places(step)))
+}
+
+fn needs_level(shape: Shape, clues: [Clue], level: Level) -> Bool {
+  claim every easier: Level, other_key: List<Step> {
+    if result
+        and easier.last_move < level.last_move
+        and Reader { level: easier, shape, clues }.can_follow(other_key) {
+      not moves.ticks_all_places(shape, other_key)
+    }
+  }
+
+  (level == :easy or gets_stuck(Reader { level: :easy, shape, clues }))
+    and (level != :hard or gets_stuck(Reader { level: :medium, shape, clues }))
 }
 
 // The solver only proposes where the reader gets stuck.
