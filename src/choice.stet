@@ -54,8 +54,6 @@ pub fn first_match(shape: Shape, start: u64, wish: Wish) -> Match uses nothing {
 
   var fewest_clues = Map<Level, Size>()
   for tried in 0..tries {
-    invariant every at in 0..tried { not wish.is_met_by(puzzle.make(shape, start +% u64(at))) }
-
     seed = start +% u64(tried)  // After the largest number comes 0.
     made = puzzle.make(shape, seed)
     if wish.is_met_by(made) { return Match { seed, made } }

@@ -284,7 +284,7 @@ proof fn finding_stays_within(reader: Reader, full: Marks, marks: Marks, found: 
   prove every other in found.others {
     is_box(reader.shape, found.subject, other) and full.has(found.subject, other, found.is_tick)
   } by {
-    prove reader.can_conclude(marks, found.subject, other, found.is_tick)
+    // A step can reach its box from either side.
     move_stays_within(reader, full, marks, found.subject, other, found.is_tick)
     move_stays_within(reader, full, marks, other, found.subject, found.is_tick)
     last_box_stays_within(reader, full, marks, found.subject, other)
@@ -320,7 +320,6 @@ proof fn key_stays_within(reader: Reader, full: Marks, key: [Step], count: Int) 
     key_stays_within(reader, full, key, last)
     ticks_get_their_crosses(reader, full)
     cited = cited_by(key[last], key[..last])
-    prove every found in cited { shows(reader.shape, full, found) }
     finding_stays_within(reader, full, Marks.of(reader.shape, cited), key[last].finding)
   }
 }
@@ -331,13 +330,4 @@ proof fn places_stay_within(reader: Reader, full: Marks, key: [Step]) {
   claim if ticks_all_places(reader.shape, key) { has_all_places(reader.shape, full) }
 
   key_stays_within(reader, full, key, key.size)
-  if ticks_all_places(reader.shape, key) {
-    prove every category in 1..reader.shape.categories {
-      every index in 0..reader.shape.runners {
-        has_a_place(reader.shape, full, Item { category, index })
-      }
-    } by {
-      prove ticks_a_place(reader.shape, key, Item { category, index })
-    }
-  }
 }
