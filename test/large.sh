@@ -13,3 +13,14 @@ for size in "12 4" "20 2" "4 12" "40 1"; do
   test "$(grep -c 'class="block"' page.svg)" = $(($2 * ($2 + 1) / 2))
   test "$(tail -n 1 key.svg)" = "</svg>"
 done
+
+# A search with no match makes and checks all its 200 puzzles, here on both sides of the largest number.
+for category in 1 2 3; do
+  echo "Kind $category: $(seq -s, -f "k${category}e%g" 7)"
+done > categories.txt
+
+start=18446744073709551516 status=0
+"$PROGRAM" categories.txt --seed $start --max-clues 1 > out 2> error || status=$?
+test $status = 1
+test ! -s out
+grep -qE "from number $start \(fewest clues: easy [0-9]+, medium [0-9]+, hard [0-9]+\)$" error

@@ -232,6 +232,10 @@ def check_puzzle(runners, categories, seed):
 
     assert not has_another_table(findings), "the key stops early"
 
+    if printed.splitlines()[0].endswith(", easy)"):
+        for step, (mentioned, _) in zip(paragraphs("key.svg", "step"), findings):
+            assert "(step" not in step or set(mentioned) & set(PLACES), f"{step}: isn't easy"
+
 
 def confusing(rng, runners):
     """Some categories whose entries are made of one another and of the clues' own words."""
