@@ -14,20 +14,58 @@ It prints the clues, the result and the key as text.
 | `--page FILE` | Saves the readers' page as SVG: the clues, the marking grid and a table to fill in. |
 | `--key FILE` | Saves the key as SVG: the result, and the deductions in order. |
 | `--seed N` | Makes puzzle number N. Without it you get a fresh one, with its number under or beside the title. |
+| `--level NAME` | Searches for an `easy`, `medium` or `hard` puzzle. |
+| `--max-clues N` | Searches for a puzzle with N clues or fewer. N is a whole number from 1 up. |
 | `--title TEXT` | Replaces "Who Won the Race?". |
 
 A long title shrinks, down to size 18. If it still doesn't fit, it wraps at spaces, and the rest of the
 page moves down. A single word that's too wide for its line still shrinks, in the title, in a clue and in
 the key, and can end up too small to read.
 
-It exits with 1 for a mistake in the categories, 2 for a bad option or a file that it can't read, and 3
-if it can't write.
+It exits with 1 for a mistake in the categories or a search with no match, 2 for a bad option or a file
+that it can't read, and 3 if it can't write.
 
 It saves both files or neither. A run that's refused, or can't save one of them, leaves every file as it
 was and makes no new one. If only the printing fails, they stay saved. Both are written in full before
 either replaces a file, and if that last step fails, the old contents are put back. A kill or a power cut
 in mid-save isn't covered, and what's sent to a device such as /dev/stdout can't be taken back. If a file
 can't be put back, because the disk keeps failing or you may not read the file, a line says so.
+
+## Levels
+
+The text and both pages give the puzzle's level beside its number. A reader has five moves:
+
+1. Mark what one clue says about its own pair. A clue about order says that they're different runners.
+2. Tick the last box left in a row or column of a block. Any tick crosses out the rest of both.
+3. Take one clue, of any kind, and use the places left for one of its runners to rule out places for the
+   other. So "Dev wasn't from Leeds" rules out 4th for Dev, once Leeds is 4th.
+4. Where two things are ticked together, copy the marks of one to the other.
+5. Cross out a pair because no place, or no entry of some third category, is open to both.
+
+A puzzle is **easy** if moves 1 to 3 can give every entry its place, **medium** if they can't but moves 1
+to 4 can, and otherwise **hard**. That depends on the clues alone. In examples/club.txt, puzzle 6 is easy,
+18 is medium and 1 is hard.
+
+The key keeps to the level. One step may make several marks in a row of the grid, and move 3 may cite the
+step that marked its clue.
+
+## Choosing a puzzle
+
+    tmp/main examples/club.txt --level medium --max-clues 12
+
+With either option or both, it tries 200 numbers in a row and gives the first puzzle that matches. It
+starts at `--seed`, and after the largest number comes 0. Without `--seed` it starts at a fresh number, and
+the one that it finds is below a million. The text and both pages carry the number that was found, and
+`--seed` with that number alone makes them again.
+
+If none matches, it prints and saves no puzzle, and tells you the fewest clues that they had at each level:
+
+    race: no match in 200 puzzles from number 1 (fewest clues: easy 3, medium 3, hard none)
+
+- Very small races lack some levels. With two runners or just one category, expect only easy puzzles, and
+  with three runners, no hard ones. Four runners in two categories have all three.
+- A search of a large race is slow, since it can take 200 times as long as one puzzle. That's about a second
+  for the club example, a minute for nine runners in four categories, and hours for fifteen in six.
 
 ## Categories
 
@@ -56,12 +94,15 @@ a second, and fifteen in six about a minute.
 ## What's proved, and what's only tested
 
 Every puzzle is **checked on every run**, before anything is printed or saved. It's **proved** that any
-puzzle that passes that check (src/puzzle.stet, src/steps.stet) keeps these rules:
+puzzle that passes that check (src/puzzle.stet, src/steps.stet, src/moves.stet) keeps these rules:
 
 - Exactly one finishing table fits all the clues, and it's the puzzle's answer.
 - Without any one clue, another table fits the rest.
 - Each step follows from the clue and the earlier steps that it cites, and the steps give every entry
   its place.
+- Its level's moves make each step's marks from the clues and the steps that it cites. In an easy key,
+  each step either cites no other step or finds something about places.
+- No key that only uses an easier level's moves can give every entry a place.
 
 Those are about numbered entries. These are **proved** too, and carry them toward what readers see:
 
@@ -73,7 +114,8 @@ Those are about numbered entries. These are **proved** too, and carry them towar
 | A step's sentences cite just the clue and the steps that were checked, by their numbers (src/wording.stet). | The English around the numbers is only tested. |
 | What a step says of the runners means what was checked, even where "didn't finish 3rd, 4th or 5th" becomes "finished 1st or 2nd" (src/statement.stet). | That's proved of who, which entries, and "was" or "wasn't". Turning those into English is only tested. |
 | Each clue and step is handed to the drawing code once, in order, with the number that it's cited by. The key's table is handed the result's rows (src/pages.stet). | The SVG that's drawn from them is only tested. |
-| The pages and the text of a run all come from one puzzle, which is the one that its number makes. `--page` is given the readers' page and `--key` the key (src/main.stet, src/edition.stet). | That the number is shown on both pages, that the files are saved, and that two names for one file are refused, are only tested. |
+| A search gives the first of its 200 puzzles that has the level and length that were asked for, and only fails if none has. Then no puzzle is printed or saved. With neither option, a number gives its own puzzle. A fresh number is below a million (src/choice.stet, src/main.stet). | The message about the fewest clues, and the exit code, are only tested. |
+| The pages and the text of a run all come from one puzzle, which is the one that its number makes, and they're handed the level that was checked. `--page` is given the readers' page and `--key` the key (src/main.stet, src/edition.stet). | That the number and the level are shown in the text and on both pages, that the files are saved, and that two names for one file are refused, are only tested. |
 
 The compiler also checks that making, wording and drawing a puzzle use no clock, file or outside
 randomness, so one version of the program always makes the same puzzle from the same categories and
@@ -85,6 +127,9 @@ The rest is **only tested**:
   stop with an error and save nothing.
 - That the definitions of a table and of each kind of clue, which the proofs use, are the right ones.
   They're compared with a model that tries every table.
+- That the definitions of the five moves are the right ones. They're compared with a model that tries
+  every move.
+- That a key from before there were levels only changed if it went beyond its level.
 - The English, including "somewhere ahead" and "immediately ahead". test/reader.py reads the two pages,
   solves them from their sentences alone, and checks each step of the key. It tries names, "in", "from",
   "with", "who" and "whose" phrases, and entries that are in two categories, and fails on a sentence that
