@@ -1,13 +1,9 @@
 # Notes
 
 ## Open questions
-1. Do these two kinds of step count as move 3? They're taken to, so an easy key that has them stays word
-   for word. Each finds something about places, and move 3 makes each of its marks from the steps that it
-   cites. But they can also be read as move 4.
-   - One uses two clues at once: "Cara finished 1st. Cara wasn't from Ripon or York (steps 2 and 3). So
-     whoever finished 1st wasn't from Ripon or York." See the club example's puzzle 28.
-   - One cites the step that marked "Cara was in blue" for a cross beside that tick: "Eli finished 1st. Eli
-     wasn't in blue (step 2). So the runner in blue didn't finish 1st." See puzzle 45.
+1. What should `--first-names` call two runners who share a first name? The ticket would make Ann Lee and
+   Ann Roy both "Ann", which breaks rule 4. So they keep their full names, and the others are still
+   shortened. So does a runner whose first name could be misread in another way (README.md lists them).
 
 ## Rules that must always hold
 1. Exactly one finishing table fits all the clues, and it's the one in the key.
@@ -20,12 +16,16 @@
 5. The readers' page has every clue, notes on what their terms mean, and an empty grid with a box for
    each pair of entries from different categories. Apart from its level, it gives nothing else away.
 6. The same categories and number always make the same clues and result, in any version that accepts them.
-   The text and both pages carry that number, and with no `--level` or `--max-clues` it remakes all three.
+   The text and both pages carry that number, and with no `--level` or `--max-clues` it remakes all three,
+   given the same `--title` and `--first-names`.
 7. A run that can't save both the page and the key changes neither, and leaves no new file.
 8. The text and both pages show the level, and it's true: its moves solve the puzzle, an easier level's
    don't, and the key uses no harder ones.
 9. `--level` and `--max-clues` give the first puzzle that matches, of 200 numbers in a row. If none does,
    nothing is printed or saved.
+10. `--first-names` only changes what the clues and steps call the runners. The number, level and result
+    are the same, and so are the clues and steps, in the same order. Without it, no name is shortened.
+11. The lists at the top of the text, the grid and the result show each name in full.
 
 ## Other rules that a user would notice
 - Besides the spec's three kinds of clue, a few give a pair away, as in "Ann was in red". They're
@@ -58,3 +58,7 @@
 - A fresh puzzle's number is below a million. `--seed` takes any number from 0 to 2^64 - 1.
 - A search with no `--seed` starts at 999,800 or below, so all its 200 numbers are below a million.
 - A level is written in lower case. `--max-clues` takes digits alone, and has no upper limit.
+- First names are compared as entries are, so case and invisible characters don't tell two apart.
+- If first names would give a sentence two meanings, the runners are shortened in the order that they're
+  listed, and any whose first name would bring that about stays whole. It's the same for every number.
+- `--first-names` neither refuses categories that are accepted without it, nor accepts any that aren't.
