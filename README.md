@@ -47,7 +47,12 @@ to 4 can, and otherwise **hard**. That depends on the clues alone. In examples/c
 18 is medium and 1 is hard.
 
 The key keeps to the level. One step may make several marks in a row of the grid, and move 3 may cite the
-step that marked its clue.
+step that marked its clue. These two kinds of step count as move 3, so an easy key may have them:
+
+- One uses two clues at once: "Cara finished 1st. Cara wasn't from Ripon or York (steps 2 and 3). So
+  whoever finished 1st wasn't from Ripon or York." See the club example's puzzle 28.
+- One cites the step that marked "Cara was in blue" for a cross beside that tick: "Eli finished 1st. Eli
+  wasn't in blue (step 2). So the runner in blue didn't finish 1st." See puzzle 45.
 
 ## Choosing a puzzle
 
