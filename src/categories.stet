@@ -54,6 +54,26 @@ pub fn Categories.shape(self) -> Shape {
 
 pub fn Categories.entry(self, item: Item) -> Str { @all[item.category].entries[item.index] }
 
+// The same categories with other entries in one of them. It's none if one of those would be blank,
+// or could be taken for a place or for another entry.
+pub fn Categories.with_entries(self, column: Size, entries: [Text]) -> Categories? {
+  require column < @all.size and entries.size == @all[column].entries.size
+
+  var changed = copy @all
+  changed[column].entries = entries
+  if entries.any(entry => shows_nothing(entry))
+      or named_like_place(changed[column], @all[places_category].entries) is not none {
+    return none
+  }
+
+  var all = List<Category>(), runners = Set<Text>()
+  for category in changed {
+    add(category, edit all, edit runners) catch Mistake { .. } { return none }
+  }
+
+  Categories { all }
+}
+
 // Names the runner that an entry belongs to.
 pub fn Style.runner(self, entry: Str) -> Text {
   match self {
@@ -232,8 +252,7 @@ fn check_fits(category: Category, place_names: [Text], edit headings: Set<Text>)
     refuse("there are {category.entries.size} entries here, but {count} in the first category")
   }
 
-  if category.style is :name
-      and category.entries.first_where(entry => place_names.has(as_read(entry))) is some(entry) {
+  if named_like_place(category, place_names) is some(entry) {
     refuse("\"{entry}\" would be taken for a finishing place, so give this category a phrase")
   }
 
@@ -242,6 +261,11 @@ fn check_fits(category: Category, place_names: [Text], edit headings: Set<Text>)
   if not headings.add(heading) {
     refuse("there's already a category called \"{category.heading}\"")
   }
+}
+
+fn named_like_place(category: Category, place_names: [Text]) -> Text? {
+  if category.style is not :name { return none }
+  category.entries.first_where(entry => place_names.has(as_read(entry)))
 }
 
 // Adds a category, unless it would name a runner in words that are taken. `runners` has those.

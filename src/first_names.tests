@@ -1,0 +1,77 @@
+// Each category's entries, as the clues would word them.
+fn called(text: Str) -> Text {
+  names = categories.parse(text) catch _ { panic("these are valid") }
+  expect wording.double_meaning(names) is none
+  shorten(names).all[1..].map(category => category.entries.join(", ")).join("; ")
+}
+
+test "a first name is all that comes before the first space" {
+  expect called("Runners: Anne-Marie Roy, Mary Jo van Dijk, Olu, Dr Patel, Tomás\u{a0}O'Hara")
+    == "Anne-Marie, Mary, Olu, Dr, Tomás"
+}
+
+test "only the first category of plain names is shortened, wherever it comes" {
+  expect called("""
+    Coaches (coached by *): Pat Doyle, Sue Marsh
+    Names: Ann Lee, Pat Okafor
+    Nicknames (*): Mountain Goat, Steady Eddie
+    """)
+    == "Pat Doyle, Sue Marsh; Ann, Pat; Mountain Goat, Steady Eddie"
+  expect called("Harriers: Ann Lee, Bob Roy\nRunners: Cy Ng, Di Fox") == "Ann, Bob; Cy Ng, Di Fox"
+}
+
+test "with no plain names, nothing is shortened" {
+  expect called("Runners (called *): Ann Lee, Bob Roy\nHometowns: New York, St Ives")
+    == "Ann Lee, Bob Roy; New York, St Ives"
+}
+
+test "runners who share a first name stay whole, and the others don't" {
+  other = each("Ann Roy", "Ann", "ANN Roy", "A\u{ad}nn Roy", "\u{200b} Ann Roy", "Ann Lee Jr")
+  expect called("Runners: Ann Lee, Bob Okafor, {other}") == "Ann Lee, Bob, {other}"
+  expect called("Runners: {other}, Ann Lee, Bob Okafor") == "{other}, Ann Lee, Bob"
+  expect called("Runners: Dr Patel, Zoë Ng, Dr Fox, Zoe\u{308} Roy, Zoe Lee")
+    == "Dr Patel, Zoë Ng, Dr Fox, Zoe\u{308} Roy, Zoe"
+}
+
+test "a runner stays whole if the first name is blank, a place or another entry" {
+  name = each("\u{200b} Lee", "2nd Lt Lee", "2ND Lt Lee", "Eddie Lee", "EDDIE Lee")
+  expect called("Runners: Ann Roy, {name}, Cy Ng\nNicknames (*): Goat, Eddie, Rocket")
+    == "Ann, {name}, Cy; Goat, Eddie, Rocket"
+}
+
+test "a first name may be a surname, or an entry that has a phrase" {
+  expect called("Runners: Ann Lee, Lee Roy, Paris Ng\nHometowns: Bath, Paris, Lee")
+    == "Ann, Lee, Paris; Bath, Paris, Lee"
+}
+
+test "a runner stays whole if the first name would give a sentence two meanings" {
+  expect called("Runners: Al Lee, Bo Roy, Cy Ng\nNicknames (*): Al or Bo, Goat, Rocket")
+    == "Al, Bo Roy, Cy; Al or Bo, Goat, Rocket"
+  expect called("Runners: Al Lee, Cy Ng\nPairs (*): Al and Bo, Bo and Cy")
+    == "Al, Cy Ng; Al and Bo, Bo and Cy"
+  expect called("Runners: Ian Lee, ıan Roy") == "Ian, ıan Roy"
+}
+
+test "everyone is shortened if that's clear, even if it wouldn't be halfway through" {
+  expect called("Runners: Al Lee, Bo Roy\nNicknames (*): Al or Bo Roy, Goat")
+    == "Al, Bo; Al or Bo Roy, Goat"
+}
+
+test "any runners are called by first or full names that the editor could have listed" {
+  pool: List<Text> = ["Al", "Al Lee", "al Roy", "Bo Lee", "Cy Ng", "1st Lt Fox", "Di or Bo"]
+  full = [each(pool), each(pool), each(pool)].map(name => copy name)
+  nicknames = "Nicknames (*): Cy, Al or Bo, Goat"
+  names = categories.parse("Runners: {full.join(", ")}\n{nicknames}") catch _ { return }
+  if wording.double_meaning(names) is not none { return }
+
+  short = shorten(names)
+  entries = short.all[1].entries
+  expect categories.parse("Runners: {entries.join(", ")}\n{nicknames}").all == short.all
+  expect wording.double_meaning(short) is none
+
+  // A name that was shortened fits just one of the names in the grid.
+  for at, entry in entries {
+    fitting = full.filter(name => name.lower_ascii().words().first() == entry.lower_ascii())
+    expect entry == full[at] or fitting == [full[at]]
+  }
+}
