@@ -10,27 +10,37 @@ import ./wording
 // What readers get. It has no answer, so a page that's drawn from it can't give one away.
 pub data Handout { title: Text, seed: u64, level: Level, names: Categories, clues: List<Text> }
 
-pub type Edition { pub readonly handout: Handout, pub readonly steps: List<Text>, checked: Puzzle }
+pub type Edition {
+  pub readonly handout: Handout,
+  pub readonly steps: List<Text>,
+  pub readonly called: Categories,  // what the clues and steps call the entries
+  checked: Puzzle,
+}
   // It's the puzzle that its number makes, and shows the level that was checked.
   claim @checked == puzzle.make(@handout.names.shape(), @handout.seed)
-  claim @checked.shape == @handout.names.shape()
+  claim @checked.shape == @handout.names.shape() == @called.shape()
   claim @handout.level == @checked.level
 
   // It words each clue and step that was checked, in the same order, and no others.
   claim @handout.clues.size == @checked.clues.size
-  claim every at, clue in @checked.clues {
-    @handout.clues[at] == wording.clue(@handout.names, clue)
-  }
+  claim every at, clue in @checked.clues { @handout.clues[at] == wording.clue(@called, clue) }
   claim @steps.size == @checked.steps.size
   claim every at, step in @checked.steps {
-    @steps[at] == wording.step(@handout.names, @checked.clues, step)
+    @steps[at] == wording.step(@called, @checked.clues, step)
   }
 
-// Words the first puzzle from number `start` on that meets the wish.
-pub fn make(title: Str, names: Categories, start: u64, wish: Wish = Wish {}) -> Edition
-    uses nothing {
+// Words the first puzzle from number `start` on that meets the wish. Its clues and steps use
+// `called`, and all the rest uses `names`.
+pub fn make(
+  title: Str,
+  names: Categories,
+  called: Categories,
+  start: u64,
+  wish: Wish = Wish {},
+) -> Edition uses nothing {
+  proved require called.shape() == names.shape()
   claim if succeeds {
-    result.handout.title == title and result.handout.names == names
+    result.handout.title == title and result.handout.names == names and result.called == called
   }
 
   claim if succeeds {
@@ -43,9 +53,10 @@ pub fn make(title: Str, names: Categories, start: u64, wish: Wish = Wish {}) -> 
   }
 
   Match { seed, made: checked } = choice.first_match(names.shape(), start, wish)
-  clues = checked.clues.map(clue => wording.clue(names, clue))
-  steps = checked.steps.map(step => wording.step(names, checked.clues, step))
-  Edition { handout: Handout { title, seed, level: checked.level, names, clues }, steps, checked }
+  clues = checked.clues.map(clue => wording.clue(called, clue))
+  steps = checked.steps.map(step => wording.step(called, checked.clues, step))
+  handout = Handout { title, seed, level: checked.level, names, clues }
+  Edition { handout, steps, called, checked }
 }
 
 // The finishing table: a row for each place, with an entry of each category.

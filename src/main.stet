@@ -4,6 +4,7 @@ import system
 import ./categories
 import ./choice { Wish }
 import ./edition
+import ./first_names
 import ./moves { Level }
 import ./output { Output }
 import ./pages
@@ -41,6 +42,7 @@ data Options {
   seed: u64?,                          // make puzzle number N, or start the search there
   level: Level?,                       // search for a puzzle of this level
   max_clues: ClueLimit?,               // search for a puzzle with N clues or fewer
+  first_names: Bool,                   // call the runners by first name in the clues and steps
   title: Title = "Who Won the Race?",  // the heading
 }
 
@@ -51,6 +53,7 @@ Options is cli.Cli {
   seed as "--seed N",
   level as "--level",
   max_clues as "--max-clues N",
+  first_names as "--first-names",
   title as "--title TEXT"
 }
 
@@ -113,7 +116,9 @@ fn run(options: Options) {
   refuse_same(options.key, options.page, same_outputs)
 
   wish = options.wish()
-  made = edition.make(options.title, names, options.seed else fresh_start(wish), wish) catch e {
+  called = if options.first_names { first_names.shorten(names) } else { copy names }
+  start = options.seed else fresh_start(wish)
+  made = edition.make(options.title, names, called, start, wish) catch e {
     fail Failure.no_match(e.message())
   }
 

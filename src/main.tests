@@ -134,6 +134,71 @@ test "a fresh search finds a short number that makes its puzzle again" with scen
   })
 }
 
+const full_names = "Runners: Ann Lee, Bob Okafor, Cara Singh\nShirt colors: red, blue, green\n"
+const first_name_puzzles = embed "../test/first-names/"
+
+test "--first-names shortens the runners in the clues and steps, and nothing else" with scenarios {
+  (text, options, name) = each(
+    (full_names, "--seed 4 --first-names", "short"),
+    (full_names, "--seed 4", "full"),
+    (
+      "Runners: Anne-Marie Roy, Olu, Mary Jo van Dijk, Tomás O'Hara\n"
+        + "Hometowns: New York, St Ives, Bath, Milton Keynes\n",
+      "--seed 3 --first-names",
+      "odd",
+    ),
+    (
+      "Coaches (coached by *): Pat Doyle, Sue Marsh, Tim Frost\n"
+        + "Names: Ann Lee, Bob Okafor, Cara Singh\n"
+        + "Nicknames (*): Mountain Goat, Steady Eddie, Pocket Rocket\n",
+      "--seed 2 --title \"Ann Lee's Last Race\" --first-names",
+      "coached",
+    ),
+    (
+      "Runners: Ann Lee, Bob Okafor, Cara Singh, Dev Patel\nShirt colors: red, blue, green, gold\n",
+      "--seed 2 --level medium --max-clues 6 --first-names",
+      "searched",
+    ),
+    (
+      "Shirts: sky blue, dark red\nHometowns: New York, St Ives\n",
+      "--seed 1 --first-names",
+      "nameless",
+    ),
+  )
+  (_, printed) =
+    first_name_puzzles.first_where(each => each.0 == "{name}.txt") else panic("it's there")
+  with_tool(() => {
+    write_file("c", text)
+    expect run_command("c {options}") == CommandResult { stdout: printed.utf8_lossy() }
+  })
+}
+
+test "two runners with one first name are told apart in the same puzzle" with scenarios {
+  with_tool(() => {
+    write_file("c", full_names.replace("Cara", "Ann"))
+    whole = run_command("c --seed 4").stdout
+    expect whole.contains("\n1. The runner in green finished immediately ahead of Ann Lee.\n")
+    expected = whole.replace("Bob Okafor was", "Bob was").replace("Bob Okafor fin", "Bob fin")
+    expect expected != whole
+    expect run_command("c --seed 4 --first-names") == CommandResult { stdout: expected }
+  })
+}
+
+test "--first-names takes no value, and a run that fails without it fails in the same way"
+    with scenarios {
+  with_tool(() => {
+    expect run_command("club --first-names=yes").exit_code == 2
+    expect run_command("--first-names club --seed 1") == run_command("club --seed 1")
+
+    write_file("full", full_names)
+    write_file("odd", "Runners: Ann Lee, in red\nShirts: red, blue")
+    for command in ["uneven", "odd", "full --seed 1 --level hard"] {
+      refusal = run_command(command)
+      expect refusal.exit_code == 1 and run_command("{command} --first-names") == refusal
+    }
+  })
+}
+
 type HighestDraw {}
 
 HighestDraw is Random {

@@ -1,8 +1,9 @@
 import ./edition { Edition }
+import ./first_names
 
 fn made_from(text: Str, seed: u64) -> Edition {
   names = categories.parse(text) catch _ { panic("these are valid") }
-  edition.make("Race", names, seed)
+  edition.make("Race", names, names, seed)
 }
 
 const club = "Runners: Ann, Bob, Cara\nShirts: red, blue, green\nTowns: Bath, Leeds, York"
@@ -45,6 +46,22 @@ test "the key has the result and every step, word for word and in order" (seed: 
 
   runners = made.result_rows().map(row => row[1]).join(" ")
   expect words_of(svg, "table")[0].contains("Runners {runners} Shirts")
+}
+
+test "first names are in the clues and steps, and full names in the grid and the result" (
+  seed: u64,
+) {
+  full: List<Text> = ["Ann Lee", "Bob Okafor", "Cara Singh"]
+  text = club.replace("Ann, Bob, Cara", full.join(", "))
+  names = categories.parse(text)
+  made = edition.make("Race", names, first_names.shorten(names), seed)
+  (short, long) = (made_from(club, seed), made_from(text, seed))
+
+  expect words_of(puzzle(made.handout), "clue") == words_of(puzzle(short.handout), "clue")
+  expect words_of(key(made), "step") == words_of(key(short), "step")
+  expect words_of(puzzle(made.handout), "labels") == words_of(puzzle(long.handout), "labels")
+  expect words_of(key(made), "table") == words_of(key(long), "table")
+  expect full.all(name => words_of(key(made), "table")[0].contains(name))
 }
 
 test "the page says what each of the clues' terms means" {
