@@ -14,6 +14,12 @@ for size in "12 4" "20 2" "4 12" "40 1"; do
   test "$(tail -n 1 key.svg)" = "</svg>"
 done
 
+# A first name that's taken makes it try the runners one at a time, which is the slowest way.
+echo "Runners: $(seq -s, -f "r%g Lee" 20)" > categories.txt
+echo "Nicknames (*): r7,$(seq -s, -f "n%g" 19)" >> categories.txt
+"$PROGRAM" categories.txt --seed 1 --first-names > out
+test "$(grep -E '^[0-9]+\. ' out | grep -oE '[Rr][0-9]+ Lee' | tr R r | sort -u)" = "r7 Lee"
+
 # A search with no match makes and checks all its 200 puzzles, here on both sides of the largest number.
 for category in 1 2 3; do
   echo "Kind $category: $(seq -s, -f "k${category}e%g" 7)"

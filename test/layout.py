@@ -176,12 +176,12 @@ def ordinal(number):
     return f"{number}{ending}"
 
 
-def check_pages(categories, seed, title="Who Won the Race?"):
+def check_pages(categories, seed, title="Who Won the Race?", flags=()):
     print(f"{list(categories)}, seed {seed}", flush=True)
     with open("club.txt", "w", encoding="utf-8") as file:
         file.writelines(f"{heading}: {', '.join(entries)}\n" for heading, entries in categories.items())
 
-    options = ["--seed", str(seed), "--title", title, "--page", "page.svg", "--key", "key.svg"]
+    options = ["--seed", str(seed), "--title", title, "--page", "page.svg", "--key", "key.svg", *flags]
     printed = subprocess.check_output([os.environ["PROGRAM"], "club.txt", *options], encoding="utf-8")
     page, key = Drawing("page.svg"), Drawing("key.svg")
     assert printed.split("\n")[0] in [f"{title} (puzzle {seed}, {level})" for level in LEVELS]
@@ -234,6 +234,7 @@ for seed in range(5):
     check_pages(CLUB, seed)
     check_pages(AWKWARD, seed)
     check_pages(WORDY, seed)
+    check_pages(AWKWARD, seed, flags=["--first-names"])
 
 check_pages(CLUB, 2**64 - 1, title="The Borrowdale and District Harriers' Boxing Day Handicap, 2026")
 title_words = "Ripon Harriers' Boxing Day Handicap 2026: Who Won the Race? A WWW & MMM Zoë ill".split()

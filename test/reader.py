@@ -20,9 +20,15 @@ class Category(NamedTuple):
     runner: str  # how a reader expects a runner to be pointed out, with * for the entry
     after_was: str  # the same, after "was" or "wasn't"
     entries: list
+    by_first_name: bool = False  # whether it's the runners, in a puzzle with --first-names
 
     def heading(self):
         return self.label.split(" (")[0]
+
+    def spellings(self):
+        """Each way that a clue might write an entry, with the entry as it is in the grid."""
+        short = [(entry.split(" ")[0], entry) for entry in self.entries if self.by_first_name]
+        return {*short, *zip(self.entries, self.entries)}
 
 
 def category(label, runner, entries, after_was=None):
@@ -41,6 +47,10 @@ SURNAMES = category("Surnames (*)", "*", "de Vries, Bath, Lee, Ng, York, Smith-J
 COACHES = category("Coaches", "the runner whose coach was *", "Bob, Ann, Zoë, Kim, Max, Eli")
 HATS = category("Hats (in the * hat)", "the runner in the * hat", "blue, red, gold, tan", "in the * hat")
 CLUBS = category("Clubs (racing for *)", "the runner racing for *", "Derby, Bath, York, Ely", "racing for *")
+
+# A first name could be any runner who has it, and two of these share one.
+FULL_NAMES = category("Runners", "*", "Ann Lee, Mary Jo van Dijk, Olu, Ann Roy, Zoë O'Neil, de Vries")
+FIRST_NAMES = FULL_NAMES._replace(by_first_name=True)
 
 # An item is a category's heading and one of its entries.
 PLACES = [("Place", place) for place in PLACE.entries]
@@ -64,8 +74,9 @@ def choices_in(words, form, within):
     before, after = form.split("*")
     if match := re.fullmatch(f"{re.escape(before)}(.*){re.escape(after)}", words):
         lists = [[*earlier.split(", "), last] for earlier, last in cuts(match[1], " or ")]
-        for entries in [[match[1]], *lists]:
-            if all(entry in within.entries for entry in entries):
+        for written in [[match[1]], *lists]:
+            meant = [[entry for spelt, entry in within.spellings() if spelt == each] for each in written]
+            for entries in itertools.product(*meant):
                 yield [(within.heading(), entry) for entry in entries]
 
 
@@ -74,8 +85,8 @@ def runners_in(words, categories):
     return [
         (each.heading(), entry)
         for each in [PLACE, *categories]
-        for entry in each.entries
-        if words in [described := each.runner.replace("*", entry), described[0].upper() + described[1:]]
+        for spelt, entry in each.spellings()
+        if words in [described := each.runner.replace("*", spelt), described[0].upper() + described[1:]]
     ]
 
 
@@ -198,6 +209,7 @@ def run(categories, seed):
         file.writelines(f"{each.label}: {', '.join(each.entries)}\n" for each in categories)
 
     options = ["--seed", str(seed), "--page", "page.svg", "--key", "key.svg"]
+    options += ["--first-names" for each in categories if each.by_first_name]
     command = [os.environ["PROGRAM"], "club.txt", *options]
     return subprocess.run(command, capture_output=True, encoding="utf-8")
 
@@ -272,6 +284,9 @@ for runners, categories, puzzles in [
     (4, [SHIRTS, HATS, TOWNS, CLUBS], 10),
     (5, [SNACKS, SURNAMES, RUNNERS], 10),
     (6, [RUNNERS, COACHES], 5),
+    (3, [FIRST_NAMES, SHIRTS, COACHES], 10),
+    (5, [TOWNS, FIRST_NAMES, COACHES], 10),
+    (6, [FIRST_NAMES, SHIRTS], 5),
 ]:
     for seed in range(puzzles):
         check_puzzle(runners, categories, seed)
