@@ -58,6 +58,11 @@ pub fn Categories.entry(self, item: Item) -> Str { @all[item.category].entries[i
 // or could be taken for a place or for another entry.
 pub fn Categories.with_entries(self, column: Size, entries: [Text]) -> Categories? {
   require column < @all.size and entries.size == @all[column].entries.size
+  claim if result is some(made) {
+    made.all.size == @all.size and every at, category in @all {
+      made.all[at] == if at == column { Category { ..category, entries } } else { category }
+    }
+  }
 
   var changed = copy @all
   changed[column].entries = entries
@@ -67,7 +72,9 @@ pub fn Categories.with_entries(self, column: Size, entries: [Text]) -> Categorie
   }
 
   var all = List<Category>(), runners = Set<Text>()
-  for category in changed {
+  for at, category in changed {
+    invariant all == changed[..at] and are_told_apart(all) and are_recorded(all, runners)
+
     add(category, edit all, edit runners) catch Mistake { .. } { return none }
   }
 

@@ -92,6 +92,14 @@ fn run(options: Options) {
 
   // Its categories have been searched for a sentence with two meanings.
   claim before edition.make(names: chosen) { wording.double_meaning(chosen) is none }
+  claim before edition.make(called: chosen) { wording.double_meaning(chosen) is none }
+
+  // --first-names only reaches the clues and steps. All else has the categories as they were read.
+  claim before edition.make(names: full, called: worded) {
+    last categories.parse returned read_in
+      and full == read_in
+      and worded == if options.first_names { first_names.shorten(full) } else { full }
+  }
 
   // Both pages and the printed text come from it, and the key only goes to the key's file.
   claim before Output.save(saved) {
