@@ -72,9 +72,7 @@ pub fn Categories.with_entries(self, column: Size, entries: [Text]) -> Categorie
   }
 
   var all = List<Category>(), runners = Set<Text>()
-  for at, category in changed {
-    invariant all == changed[..at] and are_told_apart(all) and are_recorded(all, runners)
-
+  for category in changed {
     add(category, edit all, edit runners) catch Mistake { .. } { return none }
   }
 

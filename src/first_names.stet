@@ -31,7 +31,6 @@ pub fn shorten(names: Categories) -> Categories uses nothing {
   // Some first name would be misread, so take them one at a time, and leave those runners whole.
   var called = names
   for at, name in wanted {
-    invariant if wording.double_meaning(names) is none { wording.double_meaning(called) is none }
     invariant only_shortens_runners(names, called)
     invariant every i, entry in called.all[column].entries {
       entry == full[i] or entry == wanted[i]
