@@ -59,6 +59,6 @@
 - A search with no `--seed` starts at 999,800 or below, so all its 200 numbers are below a million.
 - A level is written in lower case. `--max-clues` takes digits alone, and has no upper limit.
 - First names are compared as entries are, so case and invisible characters don't tell two apart.
-- If first names would give a sentence two meanings, the runners are shortened in the order that they're
-  listed, and any whose first name would bring that about stays whole. It's the same for every number.
+- If two first names only give a sentence two meanings together, the runner who's listed later stays
+  whole. Who stays whole is the same for every puzzle number.
 - `--first-names` neither refuses categories that are accepted without it, nor accepts any that aren't.

@@ -16,6 +16,7 @@ It prints the clues, the result and the key as text.
 | `--seed N` | Makes puzzle number N. Without it you get a fresh one, with its number under or beside the title. |
 | `--level NAME` | Searches for an `easy`, `medium` or `hard` puzzle. |
 | `--max-clues N` | Searches for a puzzle with N clues or fewer. N is a whole number from 1 up. |
+| `--first-names` | Calls the runners by their first names in the clues and the key's steps. |
 | `--title TEXT` | Replaces "Who Won the Race?". |
 
 A long title shrinks, down to size 18. If it still doesn't fit, it wraps at spaces, and the rest of the
@@ -61,7 +62,7 @@ step that marked its clue. These two kinds of step count as move 3, so an easy k
 With either option or both, it tries 200 numbers in a row and gives the first puzzle that matches. It
 starts at `--seed`, and after the largest number comes 0. Without `--seed` it starts at a fresh number, and
 the one that it finds is below a million. The text and both pages carry the number that was found, and
-`--seed` with that number alone makes them again.
+`--seed` with that number makes them again, with no search.
 
 If none matches, it prints and saves no puzzle, and tells you the fewest clues that they had at each level:
 
@@ -96,6 +97,26 @@ Five runners in three categories make about 12 clues and fill about an A4 page. 
 larger page. There's no limit on size, but time grows quickly: ten runners in five categories take about
 a second, and fifteen in six about a minute.
 
+## First names
+
+With `--first-names`, the clues and the key's steps say "Priya" for "Priya Raghunathan". The lists at the
+top of the text, the grid and the result keep the full names, and the title and the other categories stay
+as they are. A number gives the same puzzle with it or without. The pages don't record the option, so give
+it again if you make the key later.
+
+The runners are the first category that's worded as plain names, wherever it comes in the list. If there's
+none, the option changes nothing.
+
+A first name is all that comes before the first space. "Anne-Marie Roy" is "Anne-Marie" and "Olu" stays
+"Olu", but "Mary Jo van Dijk" is "Mary", and "Dr Patel" comes out as "Dr".
+
+A runner keeps the full name, while the others are still shortened, if the first name:
+
+- is another runner's too, as with Ann Lee and Ann Roy, or Ann Lee and plain Ann
+- is an entry in another category of plain names, as with Eddie Lee and the nickname "Eddie"
+- is a place, as in "2nd Lt Lee", or is only invisible characters
+- would give a sentence two meanings, as "Al" and "Bo" would beside the nickname "Al or Bo"
+
 ## What's proved, and what's only tested
 
 Every puzzle is **checked on every run**, before anything is printed or saved. It's **proved** that any
@@ -115,6 +136,7 @@ Those are about numbered entries. These are **proved** too, and carry them towar
 |-|-|
 | No two entries or places are described in exactly the same words (src/categories.stet). | Ignoring case and invisible characters is only tested, and so is that good categories are accepted. |
 | The categories are searched for a sentence with two meanings, and no puzzle is made if one is found (src/main.stet). If none is, no two of the sentences that were searched compare as equal (src/wording.stet). | That the comparison ignores case and invisible characters, that the search covers every kind of sentence, and that it refuses nothing else, are only tested. |
+| `--first-names` can only change an entry of the runners' category, and only to its first name. The two rows above still hold of the shortened names, and no runner is shortened whose first name compares as equal to another's (src/first_names.stet). The puzzle and the result's rows are made from the categories as they were read, which the pages are handed too. Without the option, the clues and steps also use those (src/main.stet, src/edition.stet). | That the lists and the grid show the full names, that a runner is shortened whenever that's clear, that a first name that's blank or a place isn't used, and that the comparison ignores case and invisible characters, are only tested. |
 | There's a wording for each checked clue and step, in order, and no others. The result's rows have each entry at its place in the proved answer (src/edition.stet). | Putting those into the printed text, and into the table's cells, is only tested. |
 | A step's sentences cite just the clue and the steps that were checked, by their numbers (src/wording.stet). | The English around the numbers is only tested. |
 | What a step says of the runners means what was checked, even where "didn't finish 3rd, 4th or 5th" becomes "finished 1st or 2nd" (src/statement.stet). | That's proved of who, which entries, and "was" or "wasn't". Turning those into English is only tested. |
@@ -137,9 +159,9 @@ The rest is **only tested**:
 - That a key from before there were levels only changed if it went beyond its level.
 - The English, including "somewhere ahead" and "immediately ahead". test/reader.py reads the two pages,
   solves them from their sentences alone, and checks each step of the key. It tries names, "in", "from",
-  "with", "who" and "whose" phrases, and entries that are in two categories, and fails on a sentence that
-  has two meanings. It also draws entries that hold the clues' own words, which have to read one way or
-  be refused.
+  "with", "who" and "whose" phrases, first names, and entries that are in two categories, and fails on a
+  sentence that has two meanings. It also draws entries that hold the clues' own words, which have to read
+  one way or be refused.
 - That the readers' page explains those terms, and has no words but its headings, notes, clues and labels.
 - That the pages can be used. test/layout.py works out where everything is drawn, with Helvetica's real
   widths. No text collides, leaves the page, or is too small or faint. Each pair of entries has one empty
