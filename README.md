@@ -126,23 +126,31 @@ puzzle that passes that check (src/puzzle.stet, src/steps.stet, src/moves.stet) 
 - Without any one clue, another table fits the rest.
 - Each step follows from the clue and the earlier steps that it cites, and the steps give every entry
   its place.
-- Its level's moves make each step's marks from the clues and the steps that it cites. In an easy key,
-  each step either cites no other step or finds something about places.
+- Each step's marks can be made by the moves of the puzzle's level, from any of the clues and the steps
+  that it cites. In an easy key, each step either cites no other step or finds something about places.
 - No key that only uses an easier level's moves can give every entry a place.
 
-Those are about numbered entries. These are **proved** too, and carry them toward what readers see:
+Those rules are about entries as numbers, before they're put into words. These are **proved** too, and
+carry them toward what readers see:
 
-| What's proved | Where the proof stops |
+| What's proved | What's only tested |
 |-|-|
-| No two entries or places are described in exactly the same words (src/categories.stet). | Ignoring case and invisible characters is only tested, and so is that good categories are accepted. |
-| The categories are searched for a sentence with two meanings, and no puzzle is made if one is found (src/main.stet). If none is, no two of the sentences that were searched compare as equal (src/wording.stet). | That the comparison ignores case and invisible characters, that the search covers every kind of sentence, and that it refuses nothing else, are only tested. |
-| `--first-names` can only change an entry of the runners' category, and only to its first name. The two rows above still hold of the shortened names, and no runner is shortened whose first name compares as equal to another's (src/first_names.stet). The puzzle and the result's rows are made from the categories as they were read, which the pages are handed too. Without the option, the clues and steps also use those (src/main.stet, src/edition.stet). | That the lists and the grid show the full names, that a runner is shortened whenever that's clear, that a first name that's blank or a place isn't used, and that the comparison ignores case and invisible characters, are only tested. |
-| There's a wording for each checked clue and step, in order, and no others. The result's rows have each entry at its place in the proved answer (src/edition.stet). | Putting those into the printed text, and into the table's cells, is only tested. |
-| A step's sentences cite just the clue and the steps that were checked, by their numbers (src/wording.stet). | The English around the numbers is only tested. |
-| What a step says of the runners means what was checked, even where "didn't finish 3rd, 4th or 5th" becomes "finished 1st or 2nd" (src/statement.stet). | That's proved of who, which entries, and "was" or "wasn't". Turning those into English is only tested. |
-| Each clue and step is handed to the drawing code once, in order, with the number that it's cited by. The key's table is handed the result's rows (src/pages.stet). | The SVG that's drawn from them is only tested. |
-| A search gives the first of its 200 puzzles that has the level and length that were asked for, and only fails if none has. Then no puzzle is printed or saved. With neither option, a number gives its own puzzle. A fresh number is below a million (src/choice.stet, src/main.stet). | The message about the fewest clues, and the exit code, are only tested. |
-| The pages and the text of a run all come from one puzzle, which is the one that its number makes, and they're handed the level that was checked. `--page` is given the readers' page and `--key` the key (src/main.stet, src/edition.stet). | That the number and the level are shown in the text and on both pages, that the files are saved, and that two names for one file are refused, are only tested. |
+| No two entries or places are described in exactly the same words (src/categories.stet). | That good categories are accepted. |
+| The sentences that the categories could give are listed first, and no puzzle is made if two are alike (src/main.stet, src/wording.stet). | That the list has every kind of sentence, and that clear categories aren't refused. |
+| `--first-names` can only change a runner's name, and only to its first name. Two runners whose first names are alike both stay whole, and the two rules above still hold (src/first_names.stet). | That a runner is shortened whenever that's clear, and never to a blank or a place. |
+| `--first-names` doesn't change the puzzle or the result. Without it, the clues and steps use the full names (src/main.stet, src/edition.stet). | That the lists and the grid show the full names. |
+| Each checked clue and step is worded, in order, and there are no others. The result has each entry at its place in the answer (src/edition.stet). | Putting those into the printed text, and into the table's cells. |
+| A step cites just the clue and the steps that were checked, by their numbers (src/wording.stet). | The English around the numbers. |
+| What a step says of the runners means what was checked, even where "didn't finish 3rd, 4th or 5th" becomes "finished 1st or 2nd" (src/statement.stet). | Turning the runner, the entries and "was" or "wasn't" into English. |
+| Each clue and step is passed to the drawing code once, in order, with the number that it's cited by. The key's table is passed the result (src/pages.stet). | The SVG that's drawn from them. |
+| A search gives the first of its 200 puzzles that counts as a match, and only fails if none does. Then no puzzle is printed or saved (src/choice.stet, src/main.stet). | That a puzzle counts as a match just when it has the level and length that you asked for. The exit code, and the message about the fewest clues. |
+| With no search, a number gives its own puzzle. A fresh number is below a million (src/choice.stet, src/main.stet). | That the text and both pages show the number. |
+| The text and both pages come from one puzzle, which is the one that its number makes, with the level that was checked. `--page` gets the readers' page and `--key` the key (src/main.stet, src/edition.stet). | That the level is shown, that the files are saved, and that two names for one file are refused. |
+
+The first three rows don't prove that a reader can tell two names or sentences apart. That case and
+invisible characters are ignored is only tested. Names count as different even if only a full stop or the
+shape of an apostrophe sets them apart. So "Dr. Patel" and "Dr Fox" are shortened to "Dr." and "Dr",
+and a clue that ends in "Dr." can be misread (see REVIEWS.md).
 
 The compiler also checks that making, wording and drawing a puzzle use no clock, file or outside
 randomness, so one version of the program always makes the same puzzle from the same categories and
@@ -168,5 +176,6 @@ The rest is **only tested**:
   box, in line with its labels. The readers' table is blank, and the key's has the printed result.
   A title of any length is whole and at least size 18. A word of extreme length can still be too small.
 - That both files are saved or neither. That's tried with links, folders and locked files, with a failure
-  at each call to the disk, with a full disk, and with two runs at once.
+  at each call to the disk, with a full disk, and with a run that fails while another is saving. Two runs
+  that both save to the same files at once can leave one's page beside the other's key.
 - Reading the categories and the options, and refusing a heading that gives the finishing order.
