@@ -70,3 +70,65 @@ None of these breaks a written rule, but each could spoil a newsletter with no w
 - **A page can still end up beside another puzzle's key.** Two runs at once, with different numbers and the
   same two files, did that in 24 of 200 tries, and both exited with 0. So did 9 of 400 runs that were killed
   at about the time of saving. The numbers on the two pages then differ.
+
+## 2027-01-07, second review, at 771f417
+
+The code is the same as above, so those three bugs still stand. This review looked elsewhere.
+
+### What was tried
+- 188,000 small puzzles in 18 sizes, in search of a rare failure, and 540 of 8 to 12 runners, in search of a
+  slow number. None failed, and the slowest took 12 s. What README.md says of small races' levels held.
+- 1,400 puzzles against builds of two older commits. The text and both pages are as at 5a0ec63, and the clues
+  and result as at c7de091. No key repeats a conclusion, or gives a step's conclusion as its own reason.
+- 264 searches against the same numbers made one at a time, some across the largest number. Each gave the
+  first match, or the right counts of the fewest clues.
+- About 145,000 different characters in a title and an entry. The SVG was always well formed.
+- Text measured in Chromium, with wide capitals, Greek, Cyrillic, Hebrew, Arabic and emoji.
+- Lists written as prose or as CSV, files joined together, and categories that refer to each other.
+- Saves to redirected output, hard links and long names, and a write that fails partway through the key.
+
+### Bugs, worst first
+Both are small. Neither makes a puzzle's answer wrong.
+
+**4. An invisible character in a heading changes how the category is worded, and who the runners are.**
+
+These are two files that each begin with a byte order mark, as some Windows programs save them:
+
+    printf '\xef\xbb\xbfShirts: red, blue, green\r\n' > a.txt
+    printf '\xef\xbb\xbfRunners: Ann Lee, Bob Roy, Cy Ng\r\n' > b.txt
+    cat a.txt b.txt > both.txt
+    tmp/main both.txt --seed 1 --first-names
+
+It exits with 0, and clue 1 is "The runner whose runner was Cy Ng didn't finish 1st." No name is shortened.
+It should be "Cy didn't finish 1st", as it is without the marks. README.md says that names and shirts are
+worded for you, and the editor can see nothing wrong with the heading.
+
+A zero-width space (U+200B) after "Shirts" does the like. With "red, sky blue, green" above those runners, the
+colors are taken for names: "Green wasn't Bob Roy", and with `--first-names`, "Sky didn't finish 3rd". And
+if a joined file begins with a comment, such as "# old: a, b, c", that becomes a category of the puzzle.
+
+**5. Emoji such as ❄️ and ❤️ run off the page, and out of the grid's labels.**
+
+    tmp/main examples/club.txt --seed 1 --page page.svg --key key.svg \
+      --title "❄️❄️❄️❄️ Who Won the Winter Race? ❄️❄️❄️❄️"
+
+In Chromium with Noto Color Emoji, the title ends at 811 on a page that's 794 wide, so its last snowflake is
+cut off on both pages. It should shrink to fit, as a title with 🏃 does. README.md says that no text leaves
+the page, and that a title of any length is whole.
+
+With three runners and "Cheers (who got *): ❤️, ❤️❤️❤️, ❤️❤️❤️❤️❤️", the five hearts spill into a box of their
+row. Above their column, one is hidden under the heading. Each label should fit its own cell.
+
+### For the owner to decide
+- **Two categories can both be worded "in" or "from".** With "Runners: Ann, Bob, Cy", "Shirts: red, blue,
+  green" and "Vests: gold, white, black", puzzle 1 says "The runner in white was in blue." A reader has to
+  work out from the grid that it isn't a contradiction.
+- **A category that names the runners can pair one with themselves.** With those runners and "Paced (who
+  paced *): Ann, Bob, Cy", someone paced themselves in 70 of 100 puzzles. A reader who rules that out finds
+  no answer. "Spouses" does the same.
+- **A heading that begins with # is dropped with no warning,** as in "# of marathons: 1, 2, 3". NOTES.md has
+  the rule on comments, but README.md doesn't.
+- **Commas split a quoted name.** `Runners: "Lee, Ann", "Roy, Bob"` makes a race of four, and "Martin King,
+  Jr." is two runners. It's only refused if another category has a different count, or two pieces are alike.
+- **`--page /dev/stdout` is followed by the answer.** Redirected to a file, it gives an SVG that isn't well
+  formed and that ends with the result and the key. README.md mentions that device, but not this.
