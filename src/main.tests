@@ -199,6 +199,34 @@ test "--first-names takes no value, and a run that fails without it fails in the
   })
 }
 
+const worded_puzzles = embed "../test/wording/"
+
+// Checks that some categories print just what the file of that name in test/wording/ holds.
+fn check_prints(name: Str, text: Str, options: Str) {
+  (_, printed) = worded_puzzles.first_where(each => each.0 == "{name}.txt") else panic("it's there")
+  with_tool(() => {
+    write_file("c", text)
+    expect run_command("c {options}") == CommandResult { stdout: printed.utf8_lossy() }
+  })
+}
+
+test "runners stay whole if only a full stop or a mark's shape sets their first names apart"
+    with scenarios {
+  (name, runners, seed) = each(
+    ("doctors", "Dr. Patel, Dr Fox, Ann Lee", 27),
+    ("look-alikes", "D'Arcy Lee, D’Arcy Roy, Anne-Marie Lee, Anne\u{2010}Marie Roy, Cy Ng", 1),
+  )
+  check_prints(name, "Runners: {runners}\n", "--seed {seed} --first-names")
+}
+
+test "two runners are refused if only a full stop sets them apart" with scenarios {
+  with_tool(() => {
+    write_file("c", "Runners: Sam B., Sam B, Ann\n")
+    message = "race: line 1: two entries would both be called \"Sam B\"\n"
+    expect run_command("c --seed 27") == CommandResult { exit_code: 1, stderr: message }
+  })
+}
+
 type HighestDraw {}
 
 HighestDraw is Random {
