@@ -1,3 +1,5 @@
+import ./typing
+
 // What a clue calls the runner that has the first entry of a second category.
 fn runner_under(label: Str) -> Text {
   category = parse("Runners: Ann, Bob\n{label}: red, blue").all[2]
@@ -73,6 +75,23 @@ test "a character that doesn't show can't tell two entries or headings apart" {
   expect problem_in("Ann Lee: a, b\n{pasted}: c, d")
     == "line 2: there's already a category called \"{pasted}\""
   expect problem_in("\u{200b}: Ann, Bob") == "line 1: the heading is missing"
+}
+
+test "two entries are refused just when a reader would take them for one" {
+  (one, other, are_alike) = typing.two_words()
+  text = each(
+    "Runners: {one}, {other}",
+    "Runners: {one} Lee, {other} Lee",
+    "Dogs (with *'s dog): {one}, {other}",
+    "Towns: {one}, Bath\nClubs: York, {other}",
+  )
+  problem = problem_in(text)
+  expect if are_alike { problem.contains("would both be called") } else { problem == "none" }
+}
+
+test "a full stop counts if it doesn't end a word, and in a heading" {
+  expect problem_in("Marks: 5, .5, ..5, ., .., 5 .") == "none"
+  expect problem_in("No: a, b\nNo.: c, d\nTime.: e, f\nPlace.: g, h") == "none"
 }
 
 test "flags that differ only in their tags are different entries" {
@@ -206,7 +225,7 @@ test "a runner can't be named like a place" {
 }
 
 test "a place's name is only an entry if a phrase says what else it means" {
-  entry = each("1st", "2ND", "3r\u{ad}d")
+  entry = each("1st", "2ND", "3r\u{ad}d", "1st.")
   list = each("{entry}, Ann, Bob", "Ann, Bob, {entry}")
   earlier = "Shirts: red, blue, green\n"
   as_names = each("Waves", "Runners", "{earlier}Names", "{earlier}Waves (*)")

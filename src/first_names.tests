@@ -1,3 +1,5 @@
+import ./typing
+
 // Each category's entries, as the clues would word them.
 fn called(text: Str) -> Text {
   names = categories.parse(text) catch _ { panic("these are valid") }
@@ -33,8 +35,16 @@ test "runners who share a first name stay whole, and the others don't" {
     == "Dr Patel, Zoë Ng, Dr Fox, Zoe\u{308} Roy, Zoe"
 }
 
+test "a runner stays whole just when a reader would take the first name for someone else" {
+  (one, other, are_alike) = typing.two_words()
+  (lee, roy) = if are_alike { ("{one} Lee", "{other} Roy") } else { (one, other) }
+  expect called("Runners: {one} Lee, {other} Roy, Cy Ng") == "{lee}, {roy}, Cy"
+  expect called("Runners: {one} Lee, Cy Ng\nNicknames (*): {other}, Goat")
+    == "{lee}, Cy; {other}, Goat"
+}
+
 test "a runner stays whole if the first name is blank, a place or another entry" {
-  name = each("\u{200b} Lee", "2nd Lt Lee", "2ND Lt Lee", "Eddie Lee", "EDDIE Lee")
+  name = each("\u{200b} Lee", "2nd Lt Lee", "2ND Lt Lee", "2nd. Lt Lee", "Eddie Lee", "EDDIE Lee")
   expect called("Runners: Ann Roy, {name}, Cy Ng\nNicknames (*): Goat, Eddie, Rocket")
     == "Ann, {name}, Cy; Goat, Eddie, Rocket"
 }

@@ -1,6 +1,7 @@
 import ./model { ann, blue, bob, cara, red }
 import ./race { Relation, place_item }
 import ./steps { Finding }
+import ./typing
 
 const cat = Item { category: 3, index: 0 }
 
@@ -84,4 +85,10 @@ test "case and invisible characters don't tell two sentences apart" {
   clashing = categories.parse("{earlier}, {written}")
   expect double_meaning(clashing) is not none
   expect double_meaning(categories.parse("{earlier}, {written}x")) is none
+}
+
+test "a sentence has two meanings just when a reader would take its words for others" {
+  (one, other, are_alike) = typing.two_words()
+  shirts = categories.parse("Shirts: {one}, red, {other} or red")
+  expect (double_meaning(shirts) is not none) == are_alike
 }
