@@ -12,7 +12,8 @@
 3. Every step in the key rests only on the clues and on earlier steps, and the steps reach the whole
    table with no guessing.
 4. A clue means just what it says. "Somewhere ahead" and "immediately ahead" are never confused, and
-   no two entries are described in the same words.
+   no two entries are described in the same words. Words are the same if they differ only in case,
+   invisible characters, full stops at the end of a word, or the shape of an apostrophe or a hyphen.
 5. The readers' page has every clue, notes on what their terms mean, and an empty grid with a box for
    each pair of entries from different categories. Apart from its level, it gives nothing else away.
 6. The same categories and number always make the same clues and result, in any version that accepts them.
@@ -43,13 +44,15 @@
 - A heading's singular is guessed from its ending and put in lower case, so "Calves" or "Pairs of shoes"
   comes out wrong. The editor can write the singular, or give a phrase.
 - Categories are refused if two have the same heading, if one is called Place or Places, or if two
-  entries, or an entry and a place, would be described alike. Case and invisible characters don't
-  count in any of those.
-- A heading that gives the finishing order (README.md lists them) is compared in the same way. All the
+  entries, or an entry and a place, would be described alike (rule 4). Case and invisible characters
+  don't count in a heading, but its punctuation does.
+- A full stop ends a word if a space, a punctuation mark, a symbol or nothing comes next. So "Ann (Jr.)" is
+  "Ann (Jr)", but "A.C." isn't "AC". One that begins a word or stands alone still counts, as in ".5".
+- A heading that gives the finishing order (README.md lists them) is compared as other headings are. All the
   parentheses after it are left aside, unless more words follow, so "Time (h:mm) of start" is fine.
 - Categories are also refused if a sentence could have two meanings, as with shirts of "red", "blue" and
-  "Red or Blue", or if a name is a place, such as "2nd". Case and invisible characters don't count there
-  either. Otherwise "fish and chips" and "in the 2nd wave" are fine.
+  "Red or Blue", or if a name is a place, such as "2nd". Those are compared as in rule 4.
+  Otherwise "fish and chips" and "in the 2nd wave" are fine.
 - `--page` and `--key` replace a file that's there, but never the categories, and the key never replaces
   the page. A link is followed, and stays a link.
 - A title only wraps at ordinary spaces, and on each page by that page's width. A word that's too wide
@@ -58,7 +61,7 @@
 - A fresh puzzle's number is below a million. `--seed` takes any number from 0 to 2^64 - 1.
 - A search with no `--seed` starts at 999,800 or below, so all its 200 numbers are below a million.
 - A level is written in lower case. `--max-clues` takes digits alone, and has no upper limit.
-- First names are compared as entries are, so case and invisible characters don't tell two apart.
+- First names are compared as entries are, so Dr. Patel and Dr Fox share one.
 - If two first names only give a sentence two meanings together, the runner who's listed later stays
   whole. Who stays whole is the same for every puzzle number.
 - `--first-names` neither refuses categories that are accepted without it, nor accepts any that aren't.

@@ -87,6 +87,12 @@ A heading that it doesn't know, such as Pets, gives "the runner whose pet was �
 the first and isn't about colors. To choose the words, add a phrase in parentheses, with `*` for the
 entry. `(*)` alone means that the entries are names. examples/fell-race.txt has more phrases.
 
+Two entries that would be described alike are refused, as "Sam B." and "Sam B" are. Case, invisible
+characters and full stops at the end of a word don't set them apart. Nor does the shape of an apostrophe
+(' ‘ ’ ʼ) or a hyphen (- and U+2010 to U+2015). "1.5" and "15" differ, and entries are printed as typed.
+First names and sentences are compared in the same way. Other look-alikes aren't caught, such as a Latin
+and a Cyrillic "A", or "l" and "I".
+
 Entries are dealt out with no regard to the finishing order, so the fastest time could go to whoever came
 last. A category is therefore refused if its heading is Time, Finish time, Finishing time, Medal or
 Position, singular or plural, in any case and with anything in parentheses after it. Only those headings
@@ -112,7 +118,7 @@ A first name is all that comes before the first space. "Anne-Marie Roy" is "Anne
 
 A runner keeps the full name, while the others are still shortened, if the first name:
 
-- is another runner's too, as with Ann Lee and Ann Roy, or Ann Lee and plain Ann
+- is another runner's too, as with Ann Lee and Ann Roy, Ann Lee and plain Ann, or Dr. Patel and Dr Fox
 - is an entry in another category of plain names, as with Eddie Lee and the nickname "Eddie"
 - is a place, as in "2nd Lt Lee", or is only invisible characters
 - would give a sentence two meanings, as "Al" and "Bo" would beside the nickname "Al or Bo"
@@ -147,10 +153,9 @@ carry them toward what readers see:
 | With no search, a number gives its own puzzle. A fresh number is below a million (src/choice.stet, src/main.stet). | That the text and both pages show the number. |
 | The text and both pages come from one puzzle, which is the one that its number makes, with the level that was checked. `--page` gets the readers' page and `--key` the key (src/main.stet, src/edition.stet). | That the level is shown, that the files are saved, and that two names for one file are refused. |
 
-The first three rows don't prove that a reader can tell two names or sentences apart. That case and
-invisible characters are ignored is only tested. Names count as different even if only a full stop or the
-shape of an apostrophe sets them apart. So "Dr. Patel" and "Dr Fox" are shortened to "Dr." and "Dr",
-and a clue that ends in "Dr." can be misread (see REVIEWS.md).
+The first three rows don't prove that a reader can tell two names or sentences apart. That case, invisible
+characters, full stops at the end of a word and the shapes of apostrophes and hyphens are ignored is only
+tested.
 
 The compiler also checks that making, wording and drawing a puzzle use no clock, file or outside
 randomness, so one version of the program always makes the same puzzle from the same categories and

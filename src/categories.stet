@@ -225,7 +225,7 @@ fn singular(noun: Str) -> Text {
 
 // Readers would expect these to follow the places, but entries are dealt out at random.
 fn gives_order(heading: Str) -> Bool {
-  noun = as_read(heading).trim_suffix("s")
+  noun = caseless(heading).trim_suffix("s")
   noun is "time" | "finish time" | "finishing time" | "medal" | "position"
 }
 
@@ -261,7 +261,7 @@ fn check_fits(category: Category, place_names: [Text], edit headings: Set<Text>)
     refuse("\"{entry}\" would be taken for a finishing place, so give this category a phrase")
   }
 
-  heading = as_read(category.heading)
+  heading = caseless(category.heading)
   if heading is "place" | "places" { refuse("leave out the places, which every puzzle has") }
   if not headings.add(heading) {
     refuse("there's already a category called \"{category.heading}\"")
@@ -308,8 +308,40 @@ spec fn are_recorded(all: [Category], runners: Set<Text>) -> Bool {
   }
 }
 
-// Leaves out the differences that a reader can't rely on: case, and characters that don't show.
+// Leaves out the differences that a reader can't rely on: case, characters that don't show, the
+// shape of an apostrophe or a hyphen, and full stops at the end of a word.
 pub fn as_read(words: Str) -> Text {
+  var kept = "", is_in_word = false, stops: Size = 0
+  for typed in caseless(words).chars {
+    c = plain_shape(typed)
+    if c == '.' and is_in_word {
+      stops += 1
+      continue
+    }
+
+    // Full stops count if the word goes on after them, as in "1.5".
+    if stops > 0 and c != ' ' and not unicode.is_punctuation_or_symbol(c) {
+      kept.add(".".repeat(stops))
+    }
+
+    kept.push_char(c)
+    is_in_word = c is not ' ' | '.'
+    stops = 0
+  }
+
+  kept
+}
+
+fn plain_shape(c: Char) -> Char {
+  match c {
+    '‘' | '’' | 'ʼ' => '\''
+    '\u{2010}'..='\u{2015}' => '-'
+    else => c
+  }
+}
+
+// Leaves out case, and characters that don't show.
+fn caseless(words: Str) -> Text {
   var shown = ""
   for c in words.chars {
     // Tags are invisible themselves, but they tell England's flag from Scotland's.

@@ -21,7 +21,7 @@ pub fn clue(names: Categories, told: Clue) -> Text { "{capitalized(clue_clause(n
 // A sentence that a reader could take in two ways, as "Ann was in red or blue" if those are three
 // shirts. There's none for most categories, even if their entries hold "and" or "or".
 pub fn double_meaning(names: Categories) -> Text? {
-  // If there's none, any two sentences differ in more than case and invisible characters.
+  // If there's none, any two sentences differ in a way that a reader can rely on.
   claim if result is none { read_differently(possible_clauses(names)) }
 
   var seen = Set<Text>()
