@@ -1,9 +1,7 @@
 # Notes
 
 ## Open questions
-1. What should `--first-names` call two runners who share a first name? The ticket would make Ann Lee and
-   Ann Roy both "Ann", which breaks rule 4. So they keep their full names, and the others are still
-   shortened. So does a runner whose first name could be misread in another way (README.md lists them).
+None.
 
 ## Rules that must always hold
 1. Exactly one finishing table fits all the clues, and it's the one in the key.
@@ -27,6 +25,8 @@
 10. `--first-names` only changes what the clues and steps call the runners. The number, level and result
     are the same, and so are the clues and steps, in the same order. Without it, no name is shortened.
 11. The lists at the top of the text, the grid and the result show each name in full.
+12. With `--first-names`, runners whose first names are shared, or could be misread in another way
+    (README.md lists them), keep their full names. The others are still shortened.
 
 ## Other rules that a user would notice
 - Besides the spec's three kinds of clue, a few give a pair away, as in "Ann was in red". They're
