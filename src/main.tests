@@ -227,6 +227,14 @@ test "two runners are refused if only a full stop sets them apart" with scenario
   })
 }
 
+test "colors or clubs that come first aren't taken for the runners" with scenarios {
+  (name, earlier, seed) = each(
+    ("colour-first", "Colour of shirt: red, sky blue, green\nAthletes (*)", 2),
+    ("clubs-first", "Running clubs: Ripon Runners, York Harriers, New Marske\nRunners", 1),
+  )
+  check_prints(name, "{earlier}: Ann Lee, Bob Roy, Cy Ng\n", "--seed {seed} --first-names")
+}
+
 type HighestDraw {}
 
 HighestDraw is Random {
