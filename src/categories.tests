@@ -178,6 +178,47 @@ test "the color of anything is worn or is called a color, wherever its line is" 
     }
 }
 
+// How a heading is worded on the first line, with `later` below it.
+fn first_style(label: Str, later: Str) -> Style {
+  parse("{label}: red, blue\n{later}").all[1].style
+}
+
+fn later_style(label: Str) -> Style { parse("Towns: Bath, York\n{label}: red, blue").all[2].style }
+
+test "a heading that holds the word color is worded alike wherever its line is" {
+  word = each("color", "Colour", "COLORS", "colours")
+  (start, end) = (each("", "Shirt ", "Hat-", "Kit/"), each("", " of shirt", " (2026)", "?"))
+  heading = each("{start}{word}{end}", "Bib ({start}{word}{end})")
+  expect later_style(heading) is :phrase(_, _)
+  expect first_style(heading, each("", "Athletes (*): Ann, Bob")) == later_style(heading)
+}
+
+test "an unknown first heading gives names unless Runners or Names does so later" {
+  heading = each("Running clubs", "Harriers", "Colorado crew", "Watercolours", "Runners (2026)")
+  (label, lists_runners) = each(
+    ("Runners", true),
+    ("runner", true),
+    ("NAMES", true),
+    ("Name (*)", true),
+    ("Runners (called *)", false),
+    ("Runners (men) (*)", false),
+    ("Nicknames (*)", false),
+    ("Dog names", false),
+    ("# Runners", false),
+  )
+  later = "{each("", "\nShirts: gold, white\n")}{label}: Ann, Bob"
+  expect first_style(heading, later) == if lists_runners { later_style(heading) } else { :name }
+}
+
+test "a first heading that's known, or has a phrase, is worded alike whatever follows" {
+  label = each("Names", "Shirts", "Cities", "Harriers (*)", "Hat colors (*)", "Pets (with *)")
+  expect first_style(label, each("", "Runners: Ann, Bob")) == later_style(label)
+}
+
+test "a mistake in the runners' line isn't blamed on the first" {
+  expect problem_in("Waves: 1st, 2nd\nRunners: Ann, Bob,") == "line 2: an entry is blank"
+}
+
 test "a heading's singular is spelled right" {
   expect runner_under("Companies") == "the runner whose company was red"
   expect runner_under("Ties") == "the runner whose tie was red"
