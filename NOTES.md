@@ -41,6 +41,8 @@ None.
 - Any kind of line break ends a line. Blank lines and lines that begin with # are skipped, and each run
   of other whitespace becomes one space.
 - A line's list starts at its first colon that isn't in parentheses. A phrase comes just before it.
+- A word in a heading is a run of letters, so "Kit/colour" holds the word colour and "Watercolours" doesn't.
+  Only a whole heading counts as Runner or Name, and not "Runners (2026)" or "Dog names".
 - A heading's singular is guessed from its ending and put in lower case, so "Calves" or "Pairs of shoes"
   comes out wrong. The editor can write the singular, or give a phrase.
 - Categories are refused if two have the same heading, if one is called Place or Places, or if two

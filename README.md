@@ -83,9 +83,14 @@ Put one on each line, all with the same number of entries. The finishing places 
     Snacks (who carried *): flapjack, raisins, mint cake, a banana, malt loaf
 
 Names, shirts and hometowns are worded for you, as "Ann", "the runner in red" and "the runner from Bath".
-A heading that it doesn't know, such as Pets, gives "the runner whose pet was …", or plain names if it's
-the first and isn't about colors. To choose the words, add a phrase in parentheses, with `*` for the
-entry. `(*)` alone means that the entries are names. examples/fell-race.txt has more phrases.
+A heading that it doesn't know, such as Pets, gives "the runner whose pet was …". To choose the words, add
+a phrase in parentheses, with `*` for the entry. `(*)` alone means that the entries are names.
+examples/fell-race.txt has more phrases.
+
+An unknown heading that comes first gives plain names instead, unless it holds the word color or colour,
+or a later category headed Runner or Name gives plain names. Plurals count, in any case. Nothing else
+does, so "Running clubs" above "Athletes (*)" is still taken for the runners. Give it a phrase, or put the
+runners first.
 
 Two entries that would be described alike are refused, as "Sam B." and "Sam B" are. Case, invisible
 characters and full stops at the end of a word don't set them apart. Nor does the shape of an apostrophe

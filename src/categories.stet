@@ -90,15 +90,16 @@ pub fn Style.runner(self, entry: Str) -> Text {
 
 pub fn parse(text: Str) -> Categories {
   var all = List<Category>(), headings = Set<Text>(), runners = Set<Text>()
-  for at, raw in lines_of(text) {
+  lines = lines_of(text)
+  has_runners = lines.any(line => lists_runners(line))
+  for at, line in lines {
     // `runners` has every description so far, which is how `add` can tell that a new one differs.
     invariant all.size != 1 and are_even(all) and are_told_apart(all) and are_recorded(all, runners)
 
-    line = unicode.words(raw).join(" ")
     if line.is_empty() or line.starts_with("#") { continue }
 
     {
-      category = parse_line(line, is_first: all.is_empty())
+      category = parse_line(line, may_be_runners: all.is_empty() and not has_runners)
       if all.is_empty() { add(places(category.entries.size), edit all, edit runners) }
       check_fits(category, all[places_category].entries, edit headings)
       add(category, edit all, edit runners)
@@ -119,7 +120,7 @@ fn lines_of(text: Str) -> List<Text> {
   plain = text.trim_prefix("\u{feff}").replace("\r\n", "\n")
   unicode
     .split_where(plain, c => c is '\n'..='\r' | '\u{85}' | '\u{2028}' | '\u{2029}')
-    .map(line => copy line)
+    .map(line => unicode.words(line).join(" "))
 }
 
 data Mistake { message: Text }
@@ -135,7 +136,13 @@ pub fn shows_nothing(text: Str) -> Bool {
   text.chars.all(c => c.is_space() or unicode.is_default_ignorable(c) or unicode.char_width(c) == 0)
 }
 
-fn parse_line(line: Str, is_first: Bool) -> Category {
+// True if the line is headed Runners or Names, and its entries are plain names.
+fn lists_runners(line: Str) -> Bool {
+  (heading, phrase, _) = split_line(line) catch Mistake { .. } { return false }
+  is_runner(singular(unicode.lower(heading))) and (phrase is none or phrase == "*")
+}
+
+fn parse_line(line: Str, may_be_runners: Bool) -> Category {
   if not is_printable(line) { refuse("there's a character that can't be printed") }
   (heading, phrase, list) = split_line(line)
   if shows_nothing(heading) { refuse("the heading is missing") }
@@ -146,7 +153,12 @@ fn parse_line(line: Str, is_first: Bool) -> Category {
     refuse("a race needs two or more runners, so list two or more entries")
   }
 
-  style = if phrase is some(given) { parse_phrase(given) } else { guess_style(heading, is_first) }
+  style = if phrase is some(given) {
+    parse_phrase(given)
+  } else {
+    guess_style(heading, may_be_runners)
+  }
+
   Category { heading, style, entries }
 }
 
@@ -182,16 +194,25 @@ fn parse_phrase(phrase: Str) -> Style {
   :phrase(before, after)
 }
 
-fn guess_style(heading: Str, is_first: Bool) -> Style {
+fn guess_style(heading: Str, may_be_runners: Bool) -> Style {
   noun = singular(unicode.lower(heading))
   colored = noun.strip_suffix(" color") else noun.strip_suffix(" colour")
   match noun {
     _ if is_worn(colored else noun) => :phrase("in ", "")
-    "runner" | "name" => :name
+    _ if is_runner(noun) => :name
     "hometown" | "home town" | "town" | "city" | "village" | "country" | "club" =>
       :phrase("from ", "")
-    else => if is_first and colored is none { :name } else { :phrase("whose {noun} was ", "") }
+    _ if may_be_runners and not mentions_color(heading) => :name
+    else => :phrase("whose {noun} was ", "")
   }
+}
+
+fn is_runner(noun: Str) -> Bool { noun is "runner" | "name" }
+
+fn mentions_color(heading: Str) -> Bool {
+  unicode
+    .split_where(caseless(heading), c => not unicode.is_letter(c))
+    .any(word => word.trim_suffix("s") is "color" | "colour")
 }
 
 fn is_worn(noun: Str) -> Bool {

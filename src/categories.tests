@@ -261,8 +261,9 @@ test "whatever shows nothing is blank, as an entry or a heading" {
 }
 
 test "a runner can't be named like a place" {
-  expect problem_in("Waves: 1st, 2nd\nRunners: Ann, Bob")
+  expect problem_in("Waves: 1st, 2nd\nAthletes (*): Ann, Bob")
     == "line 1: \"1st\" would be taken for a finishing place, so give this category a phrase"
+  expect problem_in("Waves: 1st, 2nd\nRunners: Ann, Bob") == "none"
 }
 
 test "a place's name is only an entry if a phrase says what else it means" {

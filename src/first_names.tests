@@ -19,7 +19,9 @@ test "only the first category of plain names is shortened, wherever it comes" {
     Nicknames (*): Mountain Goat, Steady Eddie
     """)
     == "Pat Doyle, Sue Marsh; Ann, Pat; Mountain Goat, Steady Eddie"
-  expect called("Harriers: Ann Lee, Bob Roy\nRunners: Cy Ng, Di Fox") == "Ann, Bob; Cy Ng, Di Fox"
+  expect called("Harriers (*): Ann Lee, Bob Roy\nRunners: Cy Ng, Di Fox")
+    == "Ann, Bob; Cy Ng, Di Fox"
+  expect called("Harriers: Ann Lee, Bob Roy\nRunners: Cy Ng, Di Fox") == "Ann Lee, Bob Roy; Cy, Di"
 }
 
 test "with no plain names, nothing is shortened" {
