@@ -235,6 +235,22 @@ test "colors or clubs that come first aren't taken for the runners" with scenari
   check_prints(name, "{earlier}: Ann Lee, Bob Roy, Cy Ng\n", "--seed {seed} --first-names")
 }
 
+test "files that each begin with a byte order mark can be joined" with scenarios {
+  files: List<Text> = [
+    "Shirts: red, blue, green",
+    "# old: a, b, c",
+    "",
+    "Runners: Ann Lee, Bob Roy, Cy Ng",
+  ]
+  joined = files.map(file => "\u{feff}{file}\r\n").join("")
+  check_prints("joined", joined, "--seed 1 --first-names")
+}
+
+test "shirts are still worn if a zero-width space follows their heading" with scenarios {
+  text = "Shirts\u{200b}: red, sky blue, green\nRunners: Ann Lee, Bob Roy, Cy Ng\n"
+  check_prints("zero-width", text, "--seed 1")
+}
+
 type HighestDraw {}
 
 HighestDraw is Random {
