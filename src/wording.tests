@@ -92,3 +92,13 @@ test "a sentence has two meanings just when a reader would take its words for ot
   shirts = categories.parse("Shirts: {one}, red, {other} or red")
   expect (double_meaning(shirts) is not none) == are_alike
 }
+
+test "an invisible character in a phrase doesn't change how a clue is worded" {
+  phrase = each("in *", "racing for *", "with *")
+  at = each(0..=phrase.size)
+  plain = categories.parse("Runners: Ann, Bob\nKit ({phrase}): red, blue")
+  pasted =
+    categories.parse("Runners: Ann, Bob\nKit ({phrase[..at]}\u{200b}{phrase[at..]}): red, blue")
+  told = model.clue(ann, :same, red)
+  expect clue(pasted, told).replace("\u{200b}", "") == clue(plain, told)
+}
