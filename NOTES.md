@@ -40,6 +40,9 @@ None.
 - A race needs at least two runners. An entry can't hold a comma or a control character.
 - Any kind of line break ends a line. Blank lines and lines that begin with # are skipped, and each run
   of other whitespace becomes one space.
+- Invisible characters don't affect how a heading or a phrase is recognized, or whether a line is blank or
+  a comment. Byte order marks that begin a line are dropped. Others in a heading or an entry are printed as
+  typed, but a mark that changes the direction of text is refused there. The tags in a flag aren't invisible.
 - A line's list starts at its first colon that isn't in parentheses. A phrase comes just before it.
 - A word in a heading is a run of letters, so "Kit/colour" holds the word colour and "Watercolours" doesn't.
   Only a whole heading counts as Runner or Name, and not "Runners (2026)" or "Dog names".

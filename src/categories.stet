@@ -96,7 +96,7 @@ pub fn parse(text: Str) -> Categories {
     // `runners` has every description so far, which is how `add` can tell that a new one differs.
     invariant all.size != 1 and are_even(all) and are_told_apart(all) and are_recorded(all, runners)
 
-    if line.is_empty() or line.starts_with("#") { continue }
+    if is_skipped(line) { continue }
 
     {
       category = parse_line(line, may_be_runners: all.is_empty() and not has_runners)
@@ -116,11 +116,19 @@ pub fn parse(text: Str) -> Categories {
 }
 
 // Spreadsheets and word processors end lines in more ways than the two that `Str.lines` knows.
+// Where files were joined, any line may begin with a byte order mark.
 fn lines_of(text: Str) -> List<Text> {
-  plain = text.trim_prefix("\u{feff}").replace("\r\n", "\n")
+  plain = text.replace("\r\n", "\n")
   unicode
     .split_where(plain, c => c is '\n'..='\r' | '\u{85}' | '\u{2028}' | '\u{2029}')
+    .map(line => unicode.split_prefix_where(line, c => c == '\u{feff}').1)
     .map(line => unicode.words(line).join(" "))
+}
+
+// True for a blank line or a comment.
+fn is_skipped(line: Str) -> Bool {
+  shown = visible(line)
+  shown.is_empty() or shown.starts_with("#")
 }
 
 data Mistake { message: Text }
@@ -139,7 +147,7 @@ pub fn shows_nothing(text: Str) -> Bool {
 // True if the line is headed Runners or Names, and its entries are plain names.
 fn lists_runners(line: Str) -> Bool {
   (heading, phrase, _) = split_line(line) catch Mistake { .. } { return false }
-  is_runner(singular(unicode.lower(heading))) and (phrase is none or phrase == "*")
+  is_runner(noun_of(heading)) and if phrase is some(given) { means_names(given) } else { true }
 }
 
 fn parse_line(line: Str, may_be_runners: Bool) -> Category {
@@ -175,7 +183,8 @@ fn split_line(line: Str) -> (Str, Str?, Str) {
         depth += 1
       }
       ')' if depth == 1 and line[opened..at].contains("*") => {
-        list = line[at + 1..].trim().strip_prefix(":")
+        (between, rest) = line[at + 1..].cut(':')
+        list = (if visible(between).is_empty() { rest } else { none })
           else refuse("a phrase has to come last, just before the colon")
         return (line[..opened].trim(), line[opened + 1..at].trim(), list)
       }
@@ -188,14 +197,16 @@ fn split_line(line: Str) -> (Str, Str?, Str) {
   refuse("expected a heading, a colon and a list, as in \"Runners: Ann, Bob, Cara\"")
 }
 
+fn means_names(phrase: Str) -> Bool { visible(phrase) == "*" }
+
 fn parse_phrase(phrase: Str) -> Style {
-  if phrase == "*" { return :name }
+  if means_names(phrase) { return :name }
   [before, after] = phrase.split('*').list() else refuse("a phrase can only have one *")
   :phrase(before, after)
 }
 
 fn guess_style(heading: Str, may_be_runners: Bool) -> Style {
-  noun = singular(unicode.lower(heading))
+  noun = noun_of(heading)
   colored = noun.strip_suffix(" color") else noun.strip_suffix(" colour")
   match noun {
     _ if is_worn(colored else noun) => :phrase("in ", "")
@@ -203,9 +214,29 @@ fn guess_style(heading: Str, may_be_runners: Bool) -> Style {
     "hometown" | "home town" | "town" | "city" | "village" | "country" | "club" =>
       :phrase("from ", "")
     _ if may_be_runners and not mentions_color(heading) => :name
-    else => :phrase("whose {noun} was ", "")
+    else => :phrase("whose {spelled_as_typed(noun, heading)} was ", "")
   }
 }
+
+// What a heading is recognized by.
+fn noun_of(heading: Str) -> Text { singular(unicode.lower(visible(heading))) }
+
+// A heading's noun, with the heading's spaces and invisible characters where they were. Some of
+// those join letters or emoji, so they can't be left out of a clue.
+fn spelled_as_typed(noun: Str, heading: Str) -> Text {
+  var letters = noun.char_list().filter(c => not is_gap(c)).reversed(), spelled = ""
+  for c in unicode.lower(heading).chars {
+    if is_gap(c) {
+      spelled.push_char(c)
+    } else if letters.pop() is some(letter) {
+      spelled.push_char(letter)
+    }
+  }
+
+  spelled
+}
+
+fn is_gap(c: Char) -> Bool { c == ' ' or unicode.is_default_ignorable(c) }
 
 fn is_runner(noun: Str) -> Bool { noun is "runner" | "name" }
 
@@ -362,15 +393,22 @@ fn plain_shape(c: Char) -> Char {
 }
 
 // Leaves out case, and characters that don't show.
-fn caseless(words: Str) -> Text {
-  var shown = ""
+fn caseless(words: Str) -> Text { unicode.name_key(visible(words)) }
+
+// Leaves out the characters that don't show, and any spare spaces that were around them.
+pub fn visible(words: Str) -> Text {
+  var shown = "", is_in_flag = false
   for c in words.chars {
-    // Tags are invisible themselves, but they tell England's flag from Scotland's.
-    is_tag = c is '\u{e0020}'..='\u{e007f}'
-    if is_tag or not unicode.is_default_ignorable(c) { shown.push_char(c) }
+    if not unicode.is_default_ignorable(c) {
+      shown.push_char(c)
+      is_in_flag = c == '🏴'
+    } else if is_in_flag and c is '\u{e0020}'..='\u{e007f}' {
+      // Tags are invisible themselves, but they tell England's flag from Scotland's.
+      shown.push_char(c)
+    }
   }
 
-  unicode.name_key(unicode.words(shown).join(" "))
+  unicode.words(shown).join(" ")
 }
 
 fn places(count: Size) -> Category {

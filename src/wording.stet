@@ -210,7 +210,8 @@ fn rank(names: Categories, item: Item) -> Int {
 
 // "Ann was in red" is good English, but "Ann was who ate a banana" isn't.
 fn can_follow_was(phrase: Str) -> Bool {
-  word = phrase.cut(' ').0
+  shown = categories.visible(phrase)
+  word = shown.cut(' ').0
   word is "in" | "from" | "on" | "at" | "aged" or word.ends_with("ing")
 }
 
