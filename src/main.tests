@@ -251,6 +251,15 @@ test "shirts are still worn if a zero-width space follows their heading" with sc
   check_prints("zero-width", text, "--seed 1")
 }
 
+test "a sentence that ends in an entry's full stop gets no second one" with scenarios {
+  text = """
+    Runners: Ann B., Ann C., Bob Jr.
+    Clubs (from *): Ripon A.C., Otley A.C., Westward Ho!
+    Distances (who ran * miles): 1.5, 15, 150
+    """
+  check_prints("full-stops", text, "--seed 1")
+}
+
 type HighestDraw {}
 
 HighestDraw is Random {
