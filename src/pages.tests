@@ -64,6 +64,28 @@ test "first names are in the clues and steps, and full names in the grid and the
   expect full.all(name => words_of(key(made), "table")[0].contains(name))
 }
 
+test "each sentence ends in one full stop, or in just those of its last entry" (seed: u64) {
+  // What each entry ends in, and how a sentence that ends in that entry should end.
+  (ending, last) = each(
+    (" Jr.", " Jr."),
+    ("...", "..."),
+    (".\u{200b}", ".\u{200b}"),
+    ("!", "!."),
+    ("?", "?."),
+    ("…", "…."),
+    (" (Jr.)", " (Jr.)."),
+  )
+  marked = club.replace(",", "_,").replace("\n", "_\n") + "_"
+  (pattern, made) = (made_from(marked, seed), made_from(marked.replace("_", ending), seed))
+  for (shown, expected) in [
+    (words_of(puzzle(made.handout), "clue"), words_of(puzzle(pattern.handout), "clue")),
+    (words_of(key(made), "step"), words_of(key(pattern), "step")),
+    (made.handout.clues + made.steps, pattern.handout.clues + pattern.steps),
+  ] {
+    expect shown == expected.map(words => words.replace("_.", last).replace("_", ending))
+  }
+}
+
 test "the page says what each of the clues' terms means" {
   meanings = [
     "There were no ties, and each entry in the grid belongs to exactly one runner.",
