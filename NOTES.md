@@ -33,6 +33,8 @@ None.
   commoner in very large puzzles.
 - "Somewhere ahead" includes a lead of one place, and the page tells the reader so.
 - A clue about order never points to a runner by place, and "next to" means one place apart.
+- A sentence that already ends in a full stop gets no second one, even if invisible characters follow it.
+  Any other ending gets one, as in "Ann was from Westward Ho!."
 - The key leaves out marks that the result doesn't depend on. A step may cite a tick for a cross in the
   same row or column.
 - A key only differs from the one that its number had before there were levels if that one went beyond its

@@ -16,7 +16,7 @@ pub const conventions: List<Text> = [
 pub const key_convention =
   "A tick also crosses out the rest of its row and column in that block of the grid."
 
-pub fn clue(names: Categories, told: Clue) -> Text { "{capitalized(clue_clause(names, told))}." }
+pub fn clue(names: Categories, told: Clue) -> Text { ended(capitalized(clue_clause(names, told))) }
 
 // A sentence that a reader could take in two ways, as "Ann was in red or blue" if those are three
 // shirts. There's none for most categories, even if their entries hold "and" or "or".
@@ -83,17 +83,15 @@ pub fn step(names: Categories, clues: [Clue], made: Step) -> Text {
   claim if quotes_clue(clues, made) {
     made.grounds.is_empty()
       and made.clue is some(at)
-      and result == "Clue {at + 1} says that {conclusion(names, made)}."
+      and result == "Clue {at + 1} says that {ended(conclusion(names, made))}"
   } else {
-    result == (reasons(names, clues, made) + ["So {conclusion(names, made)}."]).join(" ")
+    result == (reasons(names, clues, made) + ["So {ended(conclusion(names, made))}"]).join(" ")
   }
 
-  found = conclusion(names, made)
-  if quotes_clue(clues, made) and made.clue is some(at) {
-    return "Clue {at + 1} says that {found}."
-  }
+  found = ended(conclusion(names, made))
+  if quotes_clue(clues, made) and made.clue is some(at) { return "Clue {at + 1} says that {found}" }
 
-  (reasons(names, clues, made) + ["So {found}."]).join(" ")
+  (reasons(names, clues, made) + ["So {found}"]).join(" ")
 }
 
 // True if the step only marks what a clue says about a pair.
@@ -227,4 +225,11 @@ fn series(words: [Text], conjunction: Str) -> Text {
 fn capitalized(clause: Str) -> Text {
   first = clause.chars.first() else panic("a clause is never empty")
   "{unicode.title_char(first)}{clause[first.utf8_size()..]}"
+}
+
+// Adds a full stop, unless the clause ends in an entry's own, as in "ahead of Bob Jr."
+fn ended(clause: Str) -> Text {
+  claim result == clause or result == "{clause}."
+
+  if categories.visible(clause).ends_with(".") { clause } else { "{clause}." }
 }
