@@ -33,6 +33,9 @@ WIDTHS = {
 }
 ASCENT, DESCENT = 0.75, 0.22
 
+# A character that's asked for as an emoji, and how wide Noto Color Emoji draws it.
+EMOJI, EMOJI_EMS = ".\ufe0f\u20e3?", 1.25
+
 
 class Box(NamedTuple):
     left: float
@@ -89,7 +92,8 @@ def tag_of(element):
 
 
 def ems(words, weight):
-    total = 0
+    words, emoji_count = re.subn(EMOJI, "", words)
+    total = emoji_count * EMOJI_EMS
     for char in unicodedata.normalize("NFD", re.sub("[“”]", '"', words)):
         if " " <= char <= "~":
             total += int(WIDTHS[weight][ord(char) - ord(" ")]) / 1000

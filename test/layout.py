@@ -242,5 +242,8 @@ for word_count in [*range(1, 30), 60, 200]:
     title = " ".join(random.Random(word_count).choices(title_words, k=word_count))
     check_pages(AWKWARD if word_count % 4 == 0 else CLUB, 1, title)
 
+check_pages(CLUB, 1, title="❄️❄️❄️❄️ Who Won the Winter Race? ❄️❄️❄️❄️")
+check_pages({"Runners": ["Ann", "Bob", "Cara"], "Cheers": ["❤️", "❤️❤️❤️", "❤️❤️❤️❤️❤️"]}, 1)
+
 for runners, category_count in [(2, 1), (2, 2), (3, 1), (2, 9), (4, 6), (7, 3), (10, 4), (24, 1)]:
     check_pages(numbered(runners, category_count), 1)
