@@ -12,6 +12,43 @@ test "a line only shrinks if it's too wide" {
   expect body.line(0, 0, "00000000000000000000", 57).text().contains("font-size=\"5.0\"")
 }
 
+// Every character that Unicode lists as an emoji.
+fn emoji_chars() -> List<Char> {
+  ranges = unicode.property_ranges("Emoji") else panic("it's a property")
+  var chars = List<Char>()
+  for at in 0..ranges.size by 2 {
+    for code in ranges[at]..=ranges[at + 1] {
+      chars.push(Char.of(u32(code)) else panic("it's a character"))
+    }
+  }
+
+  chars
+}
+
+test "every emoji gets at least the room that a runner does" {
+  // These are only emoji if something after them says so.
+  text = "#*0123456789©®™".char_list()
+  ending = each("", "\u{fe0f}", "\u{20e3}", "\u{fe0f}\u{20e3}", "🏽", "\u{fe0f}\u{200d}♀\u{fe0f}")
+  (font, start) = (each(body, title_font), each("", "Go "))
+  for c in emoji_chars().filter(c => ending != "" or not text.has(c)) {
+    expect font.measure("{start}{c}{ending}!") >= font.measure("{start}🏃!")
+  }
+}
+
+test "only an emoji that was short of room gets more" {
+  for (text, width) in [
+    ("#1*", 171),
+    ("©®™", 225),
+    ("❤\u{fe0e}", 75),
+    ("é→\u{fe0f}", 150),
+    ("❤️❄1️⃣", 450),
+    ("🇬🇧", 150),
+    ("🏃🏽‍♀️", 375),
+  ] {
+    expect Font { size: 100.0 }.measure(text).round() == F64(width)
+  }
+}
+
 test "a sheet is A4 until it has to grow" {
   var sheet = Sheet.new("Race", "Puzzle 1", 100)
   expect sheet.svg().contains("viewBox=\"0 0 794 1123\"")
