@@ -64,6 +64,8 @@ None.
   the page. A link is followed, and stays a link.
 - A title only wraps at ordinary spaces, and on each page by that page's width. A word that's too wide
   gets a line to itself, and only that line shrinks.
+- An emoji is any character that Unicode lists as one, unless U+FE0E asks for it as text. Digits, #, *, ©, ®
+  and ™ only count with U+FE0F or a keycap after them.
 - The grid's boxes grow if a heading would otherwise be smaller than six points.
 - A fresh puzzle's number is below a million. `--seed` takes any number from 0 to 2^64 - 1.
 - A search with no `--seed` starts at 999,800 or below, so all its 200 numbers are below a million.

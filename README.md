@@ -21,7 +21,8 @@ It prints the clues, the result and the key as text.
 
 A long title shrinks, down to size 18. If it still doesn't fit, it wraps at spaces, and the rest of the
 page moves down. A single word that's too wide for its line still shrinks, in the title, in a clue and in
-the key, and can end up too small to read.
+the key, and can end up too small to read. On both pages, every emoji gets at least the room that 🏃 gets.
+Widths are estimates, and the viewer's font can still differ.
 
 It exits with 1 for a mistake in the categories or a search with no match, 2 for a bad option or a file
 that it can't read, and 3 if it can't write.

@@ -31,8 +31,34 @@ fn ems(c: Char) -> F64 {
   }
 }
 
+// The first and last code point of each run of characters that can be emoji.
+const emoji_ranges: List<Int> = unicode.property_ranges("Emoji") else panic("it's a property")
+
+fn is_emoji(grapheme: Str) -> Bool {
+  first = grapheme.chars.first() else panic("a grapheme is never empty")
+
+  // Helvetica has these itself, so they're text unless a selector or a keycap follows.
+  is_drawn_as_emoji = if first is ' '..='~' | '©' | '®' | '™' {
+    grapheme.chars.any(c => c is '\u{fe0f}' | '\u{20e3}')
+  } else {
+    not grapheme.contains("\u{fe0e}")
+  }
+
+  is_drawn_as_emoji and emoji_ranges.chunks(2).any(range => range[0] <= Int(first) <= range[1])
+}
+
 fn Font.measure(self, text: Str) -> F64 {
-  text.char_list().sum(c => ems(c)) * @size * if @is_bold { 1.1 } else { 1.0 }
+  var total = 0.0
+  for grapheme in unicode.graphemes(text) {
+    // A joined emoji keeps the room for all its parts, in case the font draws them apart.
+    if is_emoji(grapheme) and grapheme.char_list().sum(c => ems(c)) < ems('🏃') {
+      total += ems('🏃')
+    } else {
+      for c in grapheme.chars { total += ems(c) }
+    }
+  }
+
+  total * @size * if @is_bold { 1.1 } else { 1.0 }
 }
 
 pub fn Font.widest(self, texts: [Text]) -> Int {
