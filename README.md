@@ -147,7 +147,7 @@ carry them toward what readers see:
 
 | What's proved | What's only tested |
 |-|-|
-| No two entries or places are described in exactly the same words (src/categories.stet). | That good categories are accepted. |
+| No two entries or places are described in words that count as alike (src/categories.stet). | What counts as alike, and that good categories are accepted. |
 | The sentences that the categories could give are listed first, and no puzzle is made if two are alike (src/main.stet, src/wording.stet). | That the list has every kind of sentence, and that clear categories aren't refused. |
 | `--first-names` can only change a runner's name, and only to its first name. Two runners whose first names are alike both stay whole, and the two rules above still hold (src/first_names.stet). | That a runner is shortened whenever that's clear, and never to a blank or a place. |
 | `--first-names` doesn't change the puzzle or the result. Without it, the clues and steps use the full names (src/main.stet, src/edition.stet). | That the lists and the grid show the full names. |

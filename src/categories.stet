@@ -15,7 +15,7 @@ pub type Categories { pub readonly all: List<Category> }
   // Every category has an entry for each runner.
   claim @all.size >= 2 and are_even(@all)
 
-  // No two entries or places are described in the same words.
+  // No two entries or places are described in the same words, or in words that are read alike.
   claim are_told_apart(@all)
 
 spec fn are_even(all: [Category]) -> Bool {
@@ -26,18 +26,25 @@ spec fn are_told_apart(all: [Category]) -> Bool {
   every c, category in all {
     every d, other in all {
       every i in 0..category.entries.size {
-        every j in 0..other.entries.size {
-          (c == d and i == j) or described(category, i) != described(other, j)
-        }
+        every j in 0..other.entries.size { (c == d and i == j) or differ(category, i, other, j) }
       }
     }
   }
+}
+
+spec fn differ(category: Category, i: Int, other: Category, j: Int) -> Bool {
+  described(category, i) != described(other, j) and read_as(category, i) != read_as(other, j)
 }
 
 // The words for the runner that has one of the category's entries.
 spec fn described(category: Category, index: Int) -> [u8] {
   entry = category.entries.get(index) else return []
   category.style.runner(entry).bytes
+}
+
+spec fn read_as(category: Category, index: Int) -> [u8] {
+  entry = category.entries.get(index) else return []
+  as_read(category.style.runner(entry)).bytes
 }
 
 pub data Problem { line: Int?, message: Text }
@@ -337,7 +344,7 @@ fn add(category: Category, edit all: List<Category>, edit runners: Set<Text>) {
     invariant every i in 0..at {
       is_recorded(category, i, runners)
         and not is_recorded(category, i, old runners)
-        and every j in 0..i { described(category, j) != described(category, i) }
+        and every j in 0..i { differ(category, j, category, i) }
     }
 
     runner = category.style.runner(entry)
