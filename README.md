@@ -76,7 +76,9 @@ If none matches, it prints and saves no puzzle, and tells you the fewest clues t
 
 ## Categories
 
-Put one on each line, all with the same number of entries. The finishing places are added for you.
+Put one on each line, all with the same number of entries. The finishing places are added for you. Blank
+lines and lines that begin with # are skipped. Invisible characters don't affect that, or how a heading is
+recognized, so you can join files that each begin with a byte order mark.
 
     Runners: Ann, Bob, Cara, Dev, Eli
     Shirt colors: red, blue, green, gold, white
@@ -186,7 +188,10 @@ The rest is **only tested**:
   widths. No text collides, leaves the page, or is too small or faint. Each pair of entries has one empty
   box, in line with its labels. The readers' table is blank, and the key's has the printed result.
   A title of any length is whole and at least size 18. A word of extreme length can still be too small.
+  Every emoji gets its room.
 - That both files are saved or neither. That's tried with links, folders and locked files, with a failure
   at each call to the disk, with a full disk, and with a run that fails while another is saving. Two runs
   that both save to the same files at once can leave one's page beside the other's key.
 - Reading the categories and the options, and refusing a heading that gives the finishing order.
+- How each heading is worded, wherever it comes and whatever invisible characters it holds, and that no
+  sentence is given a second full stop.

@@ -1,5 +1,7 @@
 # Reviews
 
+Bugs 1 to 5 below have since been fixed.
+
 ## 2027-01-07, at 476b9c4
 
 ### What was tried
