@@ -288,6 +288,8 @@ proof fn finding_stays_within(reader: Reader, full: Marks, marks: Marks, found: 
     move_stays_within(reader, full, marks, found.subject, other, found.is_tick)
     move_stays_within(reader, full, marks, other, found.subject, found.is_tick)
     last_box_stays_within(reader, full, marks, found.subject, other)
+
+    // It may be the last box of its column, and not of its row.
     last_box_stays_within(reader, full, marks, other, found.subject)
   }
 }
