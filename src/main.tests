@@ -5,23 +5,37 @@ import server/scenarios {
   CommandResult, main_host, read_file, read_file_bytes, run_command, write_file,
 }
 
-const club = "Runners: Ann, Bob, Cara\nShirts: red, blue, green\n"
+const trio = "Runners: Ann, Bob, Cara\nShirts: red, blue, green\n"
 const uneven = "Runners: Ann, Bob, Cara\nShirts: red, blue\n"
 
 fn with_tool(scene: fn()) {
-  scenarios.run(main, autostart: false, files: [("club", club), ("uneven", uneven)], scene)
+  scenarios.run(main, autostart: false, files: [("trio", trio), ("uneven", uneven)], scene)
+}
+
+const expected_files = embed "../test/expected/"
+
+// What the file of that name in test/expected/ holds.
+fn expected(name: Str) -> Text {
+  (_, contents) = expected_files.first_where(each => each.0 == name) else panic("it's there")
+  contents.utf8_lossy()
+}
+
+// Checks that some categories print just what the file of that name in test/expected/ holds.
+fn check_prints(name: Str, text: Str, options: Str) {
+  with_tool(() => {
+    write_file("c", text)
+    expect run_command("c {options}") == CommandResult { stdout: expected("{name}.txt") }
+  })
 }
 
 fn number_in(printed: Str) -> Text {
   printed.lines()[0].trim_prefix("Who Won the Race? (puzzle ").cut(',').0
 }
 
-const club_puzzle: [u8] = embed "../test/club-1.txt"
-
 test "it prints the clues, the result and the key" with scenarios {
   with_tool(() => {
-    expect run_command("club --seed 1") == CommandResult { stdout: club_puzzle.utf8_lossy() }
-    expect run_command("club --seed 1 --title Relay").stdout.starts_with("Relay (puzzle 1, easy)\n")
+    expect run_command("trio --seed 1") == CommandResult { stdout: expected("trio-1.txt") }
+    expect run_command("trio --seed 1 --title Relay").stdout.starts_with("Relay (puzzle 1, easy)\n")
   })
 }
 
@@ -42,15 +56,15 @@ test "the text and both pages show the level" with scenarios {
 
 test "a fresh puzzle can be made again from its number" with scenarios {
   with_tool(() => {
-    fresh = run_command("club")
+    fresh = run_command("trio")
     seed = number_in(fresh.stdout)
-    expect run_command("club --seed {seed}") == fresh
+    expect run_command("trio --seed {seed}") == fresh
   })
 }
 
 test "a fresh puzzle's pages have its number, and it makes them both again" with scenarios {
   with_tool(() => {
-    fresh = run_command("club --page page.svg --key key.svg")
+    fresh = run_command("trio --page page.svg --key key.svg")
     seed = number_in(fresh.stdout)
     level =
       fresh.stdout.lines()[0].trim_prefix("Who Won the Race? (puzzle {seed}, ").trim_suffix(")")
@@ -58,8 +72,8 @@ test "a fresh puzzle's pages have its number, and it makes them both again" with
     expect (read_file("key.svg") else "").contains(">The key to puzzle {seed}, {level}.<")
 
     // An editor may only ask for the key when the next issue is due.
-    expect run_command("club --seed {seed} --key later-key.svg") == fresh
-    expect run_command("club --seed {seed} --page later-page.svg") == fresh
+    expect run_command("trio --seed {seed} --key later-key.svg") == fresh
+    expect run_command("trio --seed {seed} --page later-page.svg") == fresh
     expect read_file("later-key.svg") == read_file("key.svg")
     expect read_file("later-page.svg") == read_file("page.svg")
   })
@@ -68,7 +82,6 @@ test "a fresh puzzle's pages have its number, and it makes them both again" with
 const four = "Runners: Ann, Bob, Cara, Dev\nShirt colors: red, blue, green, gold\n"
 const four_with_towns = four + "Hometowns: Bath, Derby, Leeds, Ripon\n"
 const three = "Runners: Ann, Bob, Cara\nShirt colors: red, blue, green\n"
-const chosen_puzzles = embed "../test/chosen/"
 
 test "it gives the first match, and that number alone remakes the text and both pages"
     with scenarios {
@@ -80,11 +93,10 @@ test "it gives the first match, and that number alone remakes the text and both 
     (four_with_towns, "--seed 436 --max-clues 6", 635),
     (three, "--seed 4 --max-clues 99999999999999999999999", 4),
   )
-  (_, printed) = chosen_puzzles.first_where(each => each.0 == "{seed}.txt") else panic("it's there")
   with_tool(() => {
     write_file("c", text)
     found = run_command("c {options} --page page.svg --key key.svg")
-    expect found == CommandResult { stdout: printed.utf8_lossy() }
+    expect found == CommandResult { stdout: expected("search-{seed}.txt") }
     expect run_command("c --seed {seed} --page later-page.svg --key later-key.svg") == found
     expect read_file("later-page.svg") == read_file("page.svg")
     expect read_file("later-key.svg") == read_file("key.svg")
@@ -118,7 +130,7 @@ test "a bad level or number of clues is refused" with scenarios {
       ("--max-clues", "0,00,-1,2.5,1e3,six,"),
     ] {
       for value in values.split(',') {
-        ran = run_command("club {option}={value}")
+        ran = run_command("trio {option}={value}")
         expect ran.exit_code == 2 and ran.stdout == "" and ran.stderr.contains(option)
       }
     }
@@ -127,15 +139,14 @@ test "a bad level or number of clues is refused" with scenarios {
 
 test "a fresh search finds a short number that makes its puzzle again" with scenarios {
   with_tool(() => {
-    fresh = run_command("club --level medium")
+    fresh = run_command("trio --level medium")
     seed = number_in(fresh.stdout)
     expect seed.size <= 6 and fresh.stdout.contains("(puzzle {seed}, medium)\n")
-    expect run_command("club --seed {seed}") == fresh
+    expect run_command("trio --seed {seed}") == fresh
   })
 }
 
 const full_names = "Runners: Ann Lee, Bob Okafor, Cara Singh\nShirt colors: red, blue, green\n"
-const first_name_puzzles = embed "../test/first-names/"
 
 test "--first-names shortens the runners in the clues and steps, and nothing else" with scenarios {
   (text, options, name) = each(
@@ -165,12 +176,7 @@ test "--first-names shortens the runners in the clues and steps, and nothing els
       "nameless",
     ),
   )
-  (_, printed) =
-    first_name_puzzles.first_where(each => each.0 == "{name}.txt") else panic("it's there")
-  with_tool(() => {
-    write_file("c", text)
-    expect run_command("c {options}") == CommandResult { stdout: printed.utf8_lossy() }
-  })
+  check_prints("first-names-{name}", text, options)
 }
 
 test "two runners with one first name are told apart in the same puzzle" with scenarios {
@@ -178,17 +184,17 @@ test "two runners with one first name are told apart in the same puzzle" with sc
     write_file("c", full_names.replace("Cara", "Ann"))
     whole = run_command("c --seed 4").stdout
     expect whole.contains("\n1. The runner in green finished immediately ahead of Ann Lee.\n")
-    expected = whole.replace("Bob Okafor was", "Bob was").replace("Bob Okafor fin", "Bob fin")
-    expect expected != whole
-    expect run_command("c --seed 4 --first-names") == CommandResult { stdout: expected }
+    shortened = whole.replace("Bob Okafor was", "Bob was").replace("Bob Okafor fin", "Bob fin")
+    expect shortened != whole
+    expect run_command("c --seed 4 --first-names") == CommandResult { stdout: shortened }
   })
 }
 
 test "--first-names takes no value, and a run that fails without it fails in the same way"
     with scenarios {
   with_tool(() => {
-    expect run_command("club --first-names=yes").exit_code == 2
-    expect run_command("--first-names club --seed 1") == run_command("club --seed 1")
+    expect run_command("trio --first-names=yes").exit_code == 2
+    expect run_command("--first-names trio --seed 1") == run_command("trio --seed 1")
 
     write_file("full", full_names)
     write_file("odd", "Runners: Ann Lee, in red\nShirts: red, blue")
@@ -196,17 +202,6 @@ test "--first-names takes no value, and a run that fails without it fails in the
       refusal = run_command(command)
       expect refusal.exit_code == 1 and run_command("{command} --first-names") == refusal
     }
-  })
-}
-
-const worded_puzzles = embed "../test/wording/"
-
-// Checks that some categories print just what the file of that name in test/wording/ holds.
-fn check_prints(name: Str, text: Str, options: Str) {
-  (_, printed) = worded_puzzles.first_where(each => each.0 == "{name}.txt") else panic("it's there")
-  with_tool(() => {
-    write_file("c", text)
-    expect run_command("c {options}") == CommandResult { stdout: printed.utf8_lossy() }
   })
 }
 
@@ -278,9 +273,9 @@ test "each mistake has its message and its exit code" with scenarios {
     expect run_command("uneven") == CommandResult { exit_code: 1, stderr: message }
     expect run_command("x")
       == CommandResult { exit_code: 2, stderr: "race: \"x\": no such file or folder\n" }
-    expect run_command("club --seed -1").exit_code == 2
-    expect run_command("club --title=").stderr.contains("has to be one line of text")
-    expect run_command("club --title=\u{ad}").stderr.contains("has to be one line of text")
+    expect run_command("trio --seed -1").exit_code == 2
+    expect run_command("trio --title=").stderr.contains("has to be one line of text")
+    expect run_command("trio --title=\u{ad}").stderr.contains("has to be one line of text")
   })
 }
 
@@ -293,7 +288,7 @@ test "times are refused, and nothing is printed or saved" with scenarios {
       == CommandResult { exit_code: 1, stderr: message }
     expect read_file("page.svg") is none and read_file("key.svg") is none
 
-    write_file("medals", "{club}MEDAL (who won *): gold, silver, bronze\n")
+    write_file("medals", "{trio}MEDAL (who won *): gold, silver, bronze\n")
     refusal = run_command("medals --seed 1")
     expect refusal.exit_code == 1 and refusal.stderr.starts_with("race: line 3: \"MEDAL\" would")
   })
@@ -323,35 +318,35 @@ test "an entry may hold \"and\" or \"or\" if it can only be read one way" with s
 
 test "it saves the page, but never over the categories" with scenarios {
   with_tool(() => {
-    expect run_command("club --seed 1 --page page.svg") == run_command("club --seed 1")
+    expect run_command("trio --seed 1 --page page.svg") == run_command("trio --seed 1")
     expect (read_file("page.svg") else "").contains("Ann finished somewhere ahead of Bob.")
 
     message = "race: --page would overwrite the categories\n"
-    expect run_command("club --page ./club") == CommandResult { exit_code: 2, stderr: message }
-    expect read_file("club") == club
-    expect run_command("club --page missing/page.svg").exit_code == 3
+    expect run_command("trio --page ./trio") == CommandResult { exit_code: 2, stderr: message }
+    expect read_file("trio") == trio
+    expect run_command("trio --page missing/page.svg").exit_code == 3
   })
 }
 
 test "it saves the key, but never where readers would get it" with scenarios {
   with_tool(() => {
-    expect run_command("club --seed 1 --key key.svg").exit_code == 0
+    expect run_command("trio --seed 1 --key key.svg").exit_code == 0
     expect (read_file("key.svg") else "").contains("Clue 2 says that Cara")
-    expect run_command("club --key club").exit_code == 2
+    expect run_command("trio --key trio").exit_code == 2
 
     refusal = CommandResult { exit_code: 2, stderr: "race: --page and --key name the same file\n" }
-    expect run_command("club --page new.svg --key ./new.svg") == refusal
+    expect run_command("trio --page new.svg --key ./new.svg") == refusal
     expect read_file("new.svg") is none
-    expect run_command("club --page key.svg --key key.svg") == refusal
+    expect run_command("trio --page key.svg --key key.svg") == refusal
   })
 }
 
 test "the page isn't replaced if the key can't be saved" with scenarios {
   with_tool(() => {
-    expect run_command("club --seed 1 --page p.svg --key k.svg").exit_code == 0
+    expect run_command("trio --seed 1 --page p.svg --key k.svg").exit_code == 0
     page = read_file("p.svg")
     message = "race: \"nodir/k.svg\": no such file or folder\n"
-    expect run_command("club --seed 2 --page p.svg --key nodir/k.svg")
+    expect run_command("trio --seed 2 --page p.svg --key nodir/k.svg")
       == CommandResult { exit_code: 3, stderr: message }
     expect read_file("p.svg") == page
   })
@@ -383,7 +378,7 @@ table Target | path: Str     | file: Str? {
 
 // Makes those places, and returns the page and the key of puzzle 2.
 fn prepare_targets() -> (List<u8>, List<u8>) {
-  expect run_command("club --seed 2 --page p2 --key k2").exit_code == 0
+  expect run_command("trio --seed 2 --page p2 --key k2").exit_code == 0
   for name in ["old.svg", "locked.svg", "out/other"] { write_file(name, "last month's") }
   write_file("photo", [0xff, 0, 0xfe])
   main_host().run_function(() => {
@@ -398,22 +393,22 @@ fn prepare_targets() -> (List<u8>, List<u8>) {
 // Returns its exit code.
 fn save_both_or_neither(page: Target, key: Target, break_disk: fn(edit FakeDisk)) -> Int {
   (page_svg, key_svg) = prepare_targets()
-  var expected = all_files()
+  var wanted = all_files()
   main_host().edit_disk(disk => break_disk(edit disk))
-  ran = run_command("club --seed 2 --page {page.path} --key {key.path}")
+  ran = run_command("trio --seed 2 --page {page.path} --key {key.path}")
   main_host().edit_disk(disk => {
     disk.failing_calls = []
     disk.syncs_before_failure = none
   })
 
   if ran.exit_code == 0 {
-    expected[page.file else panic("the page can't go there")] = page_svg
-    expected[key.file else panic("the key can't go there")] = key_svg
+    wanted[page.file else panic("the page can't go there")] = page_svg
+    wanted[key.file else panic("the key can't go there")] = key_svg
   } else {
     expect ran.stdout == "" and not ran.stderr.contains("may not be as it was")
   }
 
-  expect all_files() == expected
+  expect all_files() == wanted
   ran.exit_code
 }
 
@@ -455,7 +450,7 @@ test "two spellings of a new file are refused on a disk that ignores case" with 
   with_tool(() => {
     main_host().edit_disk(disk => { disk.ignores_case = true })
     before = all_files()
-    expect run_command("club --page new.svg --key NEW.svg").exit_code == 2
+    expect run_command("trio --page new.svg --key NEW.svg").exit_code == 2
     expect all_files() == before
   })
 }
@@ -463,7 +458,7 @@ test "two spellings of a new file are refused on a disk that ignores case" with 
 test "both files stay saved if only the printing fails" with scenarios {
   with_tool(() => {
     (page_svg, key_svg) = prepare_targets()
-    running = scenarios.start_command("club --seed 2 --page old.svg --key new.svg")
+    running = scenarios.start_command("trio --seed 2 --page old.svg --key new.svg")
     running.close_output()
     expect running.wait_for_exit(1m) == 3
     expect all_files().get("old.svg") == page_svg and all_files().get("new.svg") == key_svg
@@ -479,7 +474,7 @@ test "a run that can't put a file back says so" with scenarios {
         disk.failing_changes = [working_changes] + List.filled(20, 0)
       })
 
-      ran = run_command("club --seed 2 --page page.svg --key key.svg")
+      ran = run_command("trio --seed 2 --page page.svg --key key.svg")
       main_host().edit_disk(disk => { disk.failing_changes = [] })
       if ran.exit_code != 0 and read_file("key.svg") != "last month's" {
         expect ran.exit_code == 3
@@ -498,8 +493,8 @@ test "either file can go to a device" with scenarios {
   with_tool(() => {
     (page_svg, key_svg) = prepare_targets()
     write_file("/dev/printer", "")
-    expect run_command("club --seed 2 --page /dev/printer --key new.svg").exit_code == 0
-    expect run_command("club --seed 2 --page old.svg --key /dev/null").exit_code == 0
+    expect run_command("trio --seed 2 --page /dev/printer --key new.svg").exit_code == 0
+    expect run_command("trio --seed 2 --page old.svg --key /dev/null").exit_code == 0
     expect read_file("/dev/printer")?.bytes == page_svg
     expect all_files().get("old.svg") == page_svg and all_files().get("new.svg") == key_svg
   })
@@ -509,8 +504,8 @@ test "a run that fails doesn't undo one that's saving beside it" with scenarios 
   with_tool(() => {
     (page_svg, key_svg) = prepare_targets()
     simulate(only: [], () => {
-      bad = scenarios.start_command("club --seed {each(2, 3)} --page old.svg --key nodir/k.svg")
-      good = scenarios.start_command("club --seed 2 --page old.svg --key new.svg")
+      bad = scenarios.start_command("trio --seed {each(2, 3)} --page old.svg --key nodir/k.svg")
+      good = scenarios.start_command("trio --seed 2 --page old.svg --key new.svg")
       expect bad.wait_for_exit(1m) == 3 and good.wait_for_exit(1m) == 0
     })
 
@@ -522,13 +517,13 @@ test "a file that may not be read is left alone or replaced, like any other" wit
   with_tool(() => {
     (page_svg, _) = prepare_targets()
     main_host().run_function(() => file_details.chmod("old.svg", 0))
-    expect run_command("club --page old.svg")
+    expect run_command("trio --page old.svg")
       == CommandResult { exit_code: 3, stderr: "race: \"old.svg\": access is denied\n" }
 
     main_host().run_function(() => file_details.chmod("old.svg", 0o200))
-    expect run_command("club --seed 2 --page old.svg --key nodir/k.svg").stderr.lines().size == 1
+    expect run_command("trio --seed 2 --page old.svg --key nodir/k.svg").stderr.lines().size == 1
     expect read_file("old.svg") == "last month's"
-    expect run_command("club --seed 2 --page old.svg --key new.svg").exit_code == 0
+    expect run_command("trio --seed 2 --page old.svg --key new.svg").exit_code == 0
     expect read_file_bytes("old.svg") == page_svg
   })
 }

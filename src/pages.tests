@@ -6,7 +6,8 @@ fn made_from(text: Str, seed: u64) -> Edition {
   edition.make("Race", names, names, seed)
 }
 
-const club = "Runners: Ann, Bob, Cara\nShirts: red, blue, green\nTowns: Bath, Leeds, York"
+const trio_with_towns =
+  "Runners: Ann, Bob, Cara\nShirts: red, blue, green\nTowns: Bath, Leeds, York"
 
 // The words in a piece of SVG, in the order that they're drawn.
 fn words_in(svg: Str) -> Text {
@@ -20,13 +21,13 @@ fn words_of(svg: Str, class: Str) -> List<Text> {
 }
 
 test "the page has every clue, word for word and in order" (seed: u64) {
-  handout = made_from(club, seed).handout
+  handout = made_from(trio_with_towns, seed).handout
   expect words_of(puzzle(handout), "clue")
     == List.filled_by(handout.clues.size, at => "{at + 1} {handout.clues[at]}")
 }
 
 test "the grid has a block for each pair of categories, and the table is blank" {
-  svg = puzzle(made_from(club, 1).handout)
+  svg = puzzle(made_from(trio_with_towns, 1).handout)
   expect svg.count("class=\"block\"") == 6
   expect words_of(svg, "labels") == [
     "Ann Bob Cara Runners",
@@ -40,7 +41,7 @@ test "the grid has a block for each pair of categories, and the table is blank" 
 }
 
 test "the key has the result and every step, word for word and in order" (seed: u64) {
-  made = made_from(club, seed)
+  made = made_from(trio_with_towns, seed)
   svg = key(made)
   expect words_of(svg, "step") == List.filled_by(made.steps.size, at => "{at + 1} {made.steps[at]}")
 
@@ -52,10 +53,10 @@ test "first names are in the clues and steps, and full names in the grid and the
   seed: u64,
 ) {
   full: List<Text> = ["Ann Lee", "Bob Okafor", "Cara Singh"]
-  text = club.replace("Ann, Bob, Cara", full.join(", "))
+  text = trio_with_towns.replace("Ann, Bob, Cara", full.join(", "))
   names = categories.parse(text)
   made = edition.make("Race", names, first_names.shorten(names), seed)
-  (short, long) = (made_from(club, seed), made_from(text, seed))
+  (short, long) = (made_from(trio_with_towns, seed), made_from(text, seed))
 
   expect words_of(puzzle(made.handout), "clue") == words_of(puzzle(short.handout), "clue")
   expect words_of(key(made), "step") == words_of(key(short), "step")
@@ -75,7 +76,7 @@ test "each sentence ends in one full stop, or in just those of its last entry" (
     ("…", "…."),
     (" (Jr.)", " (Jr.)."),
   )
-  marked = club.replace(",", "_,").replace("\n", "_\n") + "_"
+  marked = trio_with_towns.replace(",", "_,").replace("\n", "_\n") + "_"
   (pattern, made) = (made_from(marked, seed), made_from(marked.replace("_", ending), seed))
   for (shown, expected) in [
     (words_of(puzzle(made.handout), "clue"), words_of(puzzle(pattern.handout), "clue")),
@@ -93,11 +94,11 @@ test "the page says what each of the clues' terms means" {
     "“Somewhere ahead” means any number of places ahead, perhaps only one.",
     "“Next to each other” means one place apart, in either order.",
   ]
-  expect words_of(puzzle(made_from(club, 1).handout), "notes") == [meanings.join(" ")]
+  expect words_of(puzzle(made_from(trio_with_towns, 1).handout), "notes") == [meanings.join(" ")]
 }
 
 test "the page has its title, number and level, and no words that give more away" (seed: u64) {
-  handout = made_from(club, seed).handout
+  handout = made_from(trio_with_towns, seed).handout
   svg = puzzle(handout)
   top =
     "Race Puzzle {seed}, {handout.level.name}. Use the clues to work out who finished where. CLUES"
@@ -106,7 +107,7 @@ test "the page has its title, number and level, and no words that give more away
 }
 
 test "the key has the same title, number and level, and says what a tick means" (seed: u64) {
-  made = made_from(club, seed)
+  made = made_from(trio_with_towns, seed)
   svg = key(made)
   expect words_in(svg)
     == [

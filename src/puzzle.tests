@@ -65,7 +65,8 @@ test "a step that's true, but that no sentence could say, is refused" {
   expect check(shape, made.draft(), made.level, made.steps + [extra]) fails :unsayable_step
 }
 
-const club = Shape { runners: 5, categories: 4 }
+// The shape of examples/club.txt.
+const club_shape = Shape { runners: 5, categories: 4 }
 
 fn Puzzle.usual_key(self) -> List<Step> {
   key.explain(@shape, @clues, solver.solve(@shape, @clues).deductions)
@@ -73,14 +74,14 @@ fn Puzzle.usual_key(self) -> List<Step> {
 
 test "a key that goes beyond the level is refused" {
   (seed, level) = each((6, Level.easy), (18, Level.easy), (1, Level.easy), (1, Level.medium))
-  made = make(club, u64(seed))
-  expect check(club, made.draft(), level, made.usual_key()) fails :key_above_level
+  made = make(club_shape, u64(seed))
+  expect check(club_shape, made.draft(), level, made.usual_key()) fails :key_above_level
 }
 
 test "a level is refused if an easier one solves the puzzle" {
   (seed, level) = each((6, Level.medium), (6, Level.hard), (18, Level.hard))
-  made = make(club, u64(seed))
-  expect check(club, made.draft(), level, made.steps) fails :level_too_high
+  made = make(club_shape, u64(seed))
+  expect check(club_shape, made.draft(), level, made.steps) fails :level_too_high
 }
 
 test "a puzzle has the level that the model gives its clues" (seed: u64) {
@@ -90,7 +91,7 @@ test "a puzzle has the level that the model gives its clues" (seed: u64) {
 
 test "the club's puzzle 6 gets a new key, but an easy key that kept to its level stays" {
   (seed, stays) = each((6, false), (3, true), (28, true), (45, true))
-  made = make(club, u64(seed))
+  made = make(club_shape, u64(seed))
   expect made.level == :easy and (made.steps == made.usual_key()) == stays
 }
 
