@@ -371,6 +371,11 @@ test "any other heading is kept, even if it has one of those words" {
     == heading
 }
 
+test "a ligature is spelled out to refuse a heading, but not to word one" {
+  expect problem_in("\u{fb01}nish times: a, b").contains("would give the finishing order")
+  expect runner_under("Ve\u{fb06}s") == "the runner whose ve\u{fb06} was red"
+}
+
 test "any text is read or refused" (label: Text, list: Text) {
   read = parse("{label}:{list},x") catch _ { return }
   expect read.all.all(category => category.entries.size == read.shape().runners)

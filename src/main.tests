@@ -39,13 +39,23 @@ test "it prints the clues, the result and the key" with scenarios {
   })
 }
 
-const club_example: [u8] = embed "../examples/club.txt"
+const club: [u8] = embed "../examples/club.txt"
+
+test "the club's puzzle 1 has the same text and pages as ever, byte for byte" with scenarios {
+  with_tool(() => {
+    write_file("club", club)
+    expect run_command("club --seed 1 --page puzzle.svg --key key.svg")
+      == CommandResult { stdout: expected("club-1.txt") }
+    expect read_file("puzzle.svg") == expected("club-1-page.svg")
+    expect read_file("key.svg") == expected("club-1-key.svg")
+  })
+}
 
 test "the text and both pages show the level" with scenarios {
   (seed, level) = each((1, "hard"), (6, "easy"), (18, "medium"))
   with_tool(() => {
-    write_file("example", club_example)
-    ran = run_command("example --seed {seed} --page page.svg --key key.svg")
+    write_file("club", club)
+    ran = run_command("club --seed {seed} --page page.svg --key key.svg")
     expect ran.stdout.starts_with("Who Won the Race? (puzzle {seed}, {level})\n")
 
     subtitle = "Puzzle {seed}, {level}. Use the clues to work out who finished where."
@@ -175,6 +185,11 @@ test "--first-names shortens the runners in the clues and steps, and nothing els
       "--seed 1 --first-names",
       "nameless",
     ),
+    (
+      "Runners: Ann Lee, Ann Roy, Eddie Fox, Cy Ng\nNicknames (*): Eddie, Goat, Rocket, Hare\n",
+      "--seed 1 --first-names",
+      "misread",
+    ),
   )
   check_prints("first-names-{name}", text, options)
 }
@@ -255,6 +270,35 @@ test "a sentence that ends in an entry's full stop gets no second one" with scen
   check_prints("full-stops", text, "--seed 1")
 }
 
+test "a line that begins with # is skipped, and each heading's singular is guessed" with scenarios {
+  text = """
+    # of marathons: 1, 2, 3
+    Runners: Ann, Bob, Cy
+    Hobbies: chess, golf, darts
+    Ties: plain, spotted, striped
+    Cities: Ely, Leeds, York
+    """
+  check_prints("guessed-singulars", text, "--seed 1")
+}
+
+test "a heading may hold Places or Time if it says more" with scenarios {
+  text = "Runners: Ann, Bob\nPlaces (of birth): Ely, York\nTime (h:mm) of start: 9:00, 9:05\n"
+  check_prints("asides", text, "--seed 1")
+}
+
+test "a mistake in the categories is reported with its line" with scenarios {
+  (text, start) = each(
+    ("Waves: 1st, 2nd\nAthletes (*): Ann, Bob\n", "line 1: \"1st\" would be taken for a finishing"),
+    ("Runners: Ann, \u{301}\n", "line 1: an entry is blank"),
+    ("Runners: Ann, Bob\r\u{200b}\r\u{301}\r", "line 3: expected a heading, a colon and a list"),
+  )
+  with_tool(() => {
+    write_file("c", text)
+    ran = run_command("c --seed 1")
+    expect ran.exit_code == 1 and ran.stdout == "" and ran.stderr.starts_with("race: {start}")
+  })
+}
+
 type HighestDraw {}
 
 HighestDraw is Random {
@@ -332,7 +376,9 @@ test "it saves the key, but never where readers would get it" with scenarios {
   with_tool(() => {
     expect run_command("trio --seed 1 --key key.svg").exit_code == 0
     expect (read_file("key.svg") else "").contains("Clue 2 says that Cara")
-    expect run_command("trio --key trio").exit_code == 2
+    message = "race: --key would overwrite the categories\n"
+    expect run_command("trio --seed 1 --key {each("trio", "./trio")}")
+      == CommandResult { exit_code: 2, stderr: message }
 
     refusal = CommandResult { exit_code: 2, stderr: "race: --page and --key name the same file\n" }
     expect run_command("trio --page new.svg --key ./new.svg") == refusal
