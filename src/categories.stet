@@ -1,5 +1,8 @@
 // Reads the editor's categories, one on each line, as in "Hometown (from *): Bath, Leeds, York".
 import unicode
+import ./appearance {
+  as_read, caseless, has_nothing_to_read, is_printable, is_space_or_invisible, visible,
+}
 import ./race { Item, Shape, places_category }
 
 // How a clue points to the runner that an entry belongs to.
@@ -73,7 +76,7 @@ pub fn Categories.with_entries(self, column: Size, entries: [Text]) -> Categorie
 
   var changed = copy @all
   changed[column].entries = entries
-  if entries.any(entry => shows_nothing(entry))
+  if entries.any(entry => has_nothing_to_read(entry))
       or named_like_place(changed[column], @all[places_category].entries) is not none {
     return none
   }
@@ -132,7 +135,8 @@ fn lines_of(text: Str) -> List<Text> {
     .map(line => unicode.words(line).join(" "))
 }
 
-// True for a blank line or a comment.
+// True for a blank line or a comment. A line with only a stray accent does show something, so it's
+// reported and not skipped, though `has_nothing_to_read` would be true of it.
 fn is_skipped(line: Str) -> Bool {
   shown = visible(line)
   shown.is_empty() or shown.starts_with("#")
@@ -141,15 +145,6 @@ fn is_skipped(line: Str) -> Bool {
 data Mistake { message: Text }
 
 fn refuse(take message: Text) -> never { fail Mistake { message } }
-
-// False for what a terminal or an SVG file can't hold.
-pub fn is_printable(text: Str) -> Bool {
-  not text.chars.any(c => c.is_unsafe_to_print() or c is '\u{fffe}' | '\u{ffff}')
-}
-
-pub fn shows_nothing(text: Str) -> Bool {
-  text.chars.all(c => c.is_space() or unicode.is_default_ignorable(c) or unicode.char_width(c) == 0)
-}
 
 // True if the line is headed Runners or Names, and its entries are plain names.
 fn lists_runners(line: Str) -> Bool {
@@ -160,10 +155,10 @@ fn lists_runners(line: Str) -> Bool {
 fn parse_line(line: Str, may_be_runners: Bool) -> Category {
   if not is_printable(line) { refuse("there's a character that can't be printed") }
   (heading, phrase, list) = split_line(line)
-  if shows_nothing(heading) { refuse("the heading is missing") }
+  if has_nothing_to_read(heading) { refuse("the heading is missing") }
 
   entries: List<Text> = list.split(',').map(entry => copy entry.trim())
-  if entries.any(entry => shows_nothing(entry)) { refuse("an entry is blank") }
+  if entries.any(entry => has_nothing_to_read(entry)) { refuse("an entry is blank") }
   if entries.size < 2 {
     refuse("a race needs two or more runners, so list two or more entries")
   }
@@ -231,9 +226,9 @@ fn noun_of(heading: Str) -> Text { singular(unicode.lower(visible(heading))) }
 // A heading's noun, with the heading's spaces and invisible characters where they were. Some of
 // those join letters or emoji, so they can't be left out of a clue.
 fn spelled_as_typed(noun: Str, heading: Str) -> Text {
-  var letters = noun.char_list().filter(c => not is_gap(c)).reversed(), spelled = ""
+  var letters = noun.char_list().filter(c => not is_space_or_invisible(c)).reversed(), spelled = ""
   for c in unicode.lower(heading).chars {
-    if is_gap(c) {
+    if is_space_or_invisible(c) {
       spelled.push_char(c)
     } else if letters.pop() is some(letter) {
       spelled.push_char(letter)
@@ -242,8 +237,6 @@ fn spelled_as_typed(noun: Str, heading: Str) -> Text {
 
   spelled
 }
-
-fn is_gap(c: Char) -> Bool { c == ' ' or unicode.is_default_ignorable(c) }
 
 fn is_runner(noun: Str) -> Bool { noun is "runner" | "name" }
 
@@ -300,7 +293,7 @@ fn without_asides(heading: Str) -> Str {
     }
   }
 
-  if shows_nothing(later_words) { start.trim() } else { heading }
+  if has_nothing_to_read(later_words) { start.trim() } else { heading }
 }
 
 // Checks a category against the earlier ones, and records its heading.
@@ -365,57 +358,6 @@ spec fn are_recorded(all: [Category], runners: Set<Text>) -> Bool {
   every category in all {
     every index in 0..category.entries.size { is_recorded(category, index, runners) }
   }
-}
-
-// Leaves out the differences that a reader can't rely on: case, characters that don't show, the
-// shape of an apostrophe or a hyphen, and full stops at the end of a word.
-pub fn as_read(words: Str) -> Text {
-  var kept = "", is_in_word = false, stops: Size = 0
-  for typed in caseless(words).chars {
-    c = plain_shape(typed)
-    if c == '.' and is_in_word {
-      stops += 1
-      continue
-    }
-
-    // Full stops count if the word goes on after them, as in "1.5".
-    if stops > 0 and c != ' ' and not unicode.is_punctuation_or_symbol(c) {
-      kept.add(".".repeat(stops))
-    }
-
-    kept.push_char(c)
-    is_in_word = c is not ' ' | '.'
-    stops = 0
-  }
-
-  kept
-}
-
-fn plain_shape(c: Char) -> Char {
-  match c {
-    '‘' | '’' | 'ʼ' => '\''
-    '\u{2010}'..='\u{2015}' => '-'
-    else => c
-  }
-}
-
-// Leaves out case, and characters that don't show.
-fn caseless(words: Str) -> Text { unicode.name_key(visible(words)) }
-
-// Leaves out the characters that don't show, and any spare spaces that were around them.
-pub fn visible(words: Str) -> Text {
-  var shown = "", is_in_flag = false
-  for c in words.chars {
-    if not unicode.is_default_ignorable(c) {
-      shown.push_char(c)
-      is_in_flag = c == '🏴'
-    } else if is_in_flag and c is '\u{e0020}'..='\u{e007f}' {
-      // Tags are invisible themselves, but they tell England's flag from Scotland's.
-      shown.push_char(c)
-    }
-  }
-
-  unicode.words(shown).join(" ")
 }
 
 fn places(count: Size) -> Category {

@@ -1,4 +1,5 @@
 // Calls the runners by their first names, wherever a reader could still tell who's meant.
+import ./appearance
 import ./categories { Categories }
 import ./wording
 
@@ -78,7 +79,7 @@ fn is_shared(full: [Text], at: Size) -> Bool {
   full.count(name => first_name_as_read(name) == own) > 1
 }
 
-fn first_name_as_read(name: Str) -> Text { first_name(categories.as_read(name)) }
+fn first_name_as_read(name: Str) -> Text { first_name(appearance.as_read(name)) }
 
 // Gives the runners these names, if they pass the checks that the editor's own had to.
 fn if_clear(names: Categories, column: Size, entries: [Text]) -> Categories? {

@@ -1,6 +1,7 @@
 import cli
 import io
 import system
+import ./appearance
 import ./categories
 import ./choice { Wish }
 import ./edition
@@ -14,7 +15,7 @@ import ./wording
 const fresh_seeds = 1_000_000
 
 type Title = Text
-  where not categories.shows_nothing(it) and categories.is_printable(it),
+  where not appearance.has_nothing_to_read(it) and appearance.is_printable(it),
     "has to be one line of text"
 
 // It's read by hand so that no number is too large. One that's clamped is still more than any

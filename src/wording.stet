@@ -1,5 +1,6 @@
 // Puts clues and steps into plain English.
 import unicode
+import ./appearance
 import ./categories { Categories }
 import ./race { Clue, Item, Relation, places_category }
 import ./statement { Statement }
@@ -29,10 +30,10 @@ pub fn double_meaning(names: Categories) -> Text? {
   for at, clause in clauses {
     // The sentences so far differ, and `seen` has them all, so one that it lacks differs too.
     invariant read_differently(clauses[..at])
-    invariant every i in 0..at { seen.has(categories.as_read(capitalized(clauses[i]))) }
+    invariant every i in 0..at { seen.has(appearance.as_read(capitalized(clauses[i]))) }
 
     sentence = capitalized(clause)
-    if not seen.add(categories.as_read(sentence)) { return sentence }
+    if not seen.add(appearance.as_read(sentence)) { return sentence }
   }
 
   none
@@ -41,7 +42,7 @@ pub fn double_meaning(names: Categories) -> Text? {
 spec fn read_differently(clauses: [Text]) -> Bool {
   every i in 0..clauses.size {
     every j in 0..i {
-      categories.as_read(capitalized(clauses[i])) != categories.as_read(capitalized(clauses[j]))
+      appearance.as_read(capitalized(clauses[i])) != appearance.as_read(capitalized(clauses[j]))
     }
   }
 }
@@ -208,7 +209,7 @@ fn rank(names: Categories, item: Item) -> Int {
 
 // "Ann was in red" is good English, but "Ann was who ate a banana" isn't.
 fn can_follow_was(phrase: Str) -> Bool {
-  shown = categories.visible(phrase)
+  shown = appearance.visible(phrase)
   word = shown.cut(' ').0
   word is "in" | "from" | "on" | "at" | "aged" or word.ends_with("ing")
 }
@@ -231,5 +232,5 @@ fn capitalized(clause: Str) -> Text {
 fn ended(clause: Str) -> Text {
   claim result == clause or result == "{clause}."
 
-  if categories.visible(clause).ends_with(".") { clause } else { "{clause}." }
+  if appearance.visible(clause).ends_with(".") { clause } else { "{clause}." }
 }
