@@ -1,8 +1,7 @@
 // Reads the editor's categories, one on each line, as in "Hometown (from *): Bath, Leeds, York".
 import unicode
-import ./appearance {
-  as_read, caseless, has_nothing_to_read, is_printable, is_space_or_invisible, visible,
-}
+import ./appearance { as_read, caseless, has_nothing_to_read, is_printable, visible }
+import ./headings
 import ./race { Item, Shape, places_category }
 
 // How a clue points to the runner that an entry belongs to.
@@ -99,7 +98,7 @@ pub fn Style.runner(self, entry: Str) -> Text {
 }
 
 pub fn parse(text: Str) -> Categories {
-  var all = List<Category>(), headings = Set<Text>(), runners = Set<Text>()
+  var all = List<Category>(), taken = Set<Text>(), runners = Set<Text>()
   lines = lines_of(text)
   has_runners = lines.any(line => lists_runners(line))
   for at, line in lines {
@@ -111,7 +110,7 @@ pub fn parse(text: Str) -> Categories {
     {
       category = parse_line(line, may_be_runners: all.is_empty() and not has_runners)
       if all.is_empty() { add(places(category.entries.size), edit all, edit runners) }
-      check_fits(category, all[places_category].entries, edit headings)
+      check_fits(category, all[places_category].entries, edit taken)
       add(category, edit all, edit runners)
     } catch Mistake { message } {
       fail Problem { line: at + 1, message }
@@ -149,7 +148,8 @@ fn refuse(take message: Text) -> never { fail Mistake { message } }
 // True if the line is headed Runners or Names, and its entries are plain names.
 fn lists_runners(line: Str) -> Bool {
   (heading, phrase, _) = split_line(line) catch Mistake { .. } { return false }
-  is_runner(noun_of(heading)) and if phrase is some(given) { means_names(given) } else { true }
+  headings.is_about_runners(heading)
+    and if phrase is some(given) { means_names(given) } else { true }
 }
 
 fn parse_line(line: Str, may_be_runners: Bool) -> Category {
@@ -166,7 +166,7 @@ fn parse_line(line: Str, may_be_runners: Bool) -> Category {
   style = if phrase is some(given) {
     parse_phrase(given)
   } else {
-    guess_style(heading, may_be_runners)
+    headings.guess_style(heading, may_be_runners)
   }
 
   Category { heading, style, entries }
@@ -207,99 +207,10 @@ fn parse_phrase(phrase: Str) -> Style {
   :phrase(before, after)
 }
 
-fn guess_style(heading: Str, may_be_runners: Bool) -> Style {
-  noun = noun_of(heading)
-  colored = noun.strip_suffix(" color") else noun.strip_suffix(" colour")
-  match noun {
-    _ if is_worn(colored else noun) => :phrase("in ", "")
-    _ if is_runner(noun) => :name
-    "hometown" | "home town" | "town" | "city" | "village" | "country" | "club" =>
-      :phrase("from ", "")
-    _ if may_be_runners and not mentions_color(heading) => :name
-    else => :phrase("whose {spelled_as_typed(noun, heading)} was ", "")
-  }
-}
-
-// What a heading is recognized by.
-fn noun_of(heading: Str) -> Text { singular(unicode.lower(visible(heading))) }
-
-// A heading's noun, with the heading's spaces and invisible characters where they were. Some of
-// those join letters or emoji, so they can't be left out of a clue.
-fn spelled_as_typed(noun: Str, heading: Str) -> Text {
-  var letters = noun.char_list().filter(c => not is_space_or_invisible(c)).reversed(), spelled = ""
-  for c in unicode.lower(heading).chars {
-    if is_space_or_invisible(c) {
-      spelled.push_char(c)
-    } else if letters.pop() is some(letter) {
-      spelled.push_char(letter)
-    }
-  }
-
-  spelled
-}
-
-fn is_runner(noun: Str) -> Bool { noun is "runner" | "name" }
-
-fn mentions_color(heading: Str) -> Bool {
-  unicode
-    .split_where(caseless(heading), c => not unicode.is_letter(c))
-    .any(word => word.trim_suffix("s") is "color" | "colour")
-}
-
-fn is_worn(noun: Str) -> Bool {
-  noun is "shirt" | "t-shirt" | "vest" | "singlet" | "jersey" | "color" | "colour"
-}
-
-// Their plurals look like those of "puppy", "watch" and "hero", but only lose the s.
-const ending_in_e: List<Text> = [
-  "auntie beanie bootie brownie budgie calorie collie cookie freebie goalie goodie hoodie magpie",
-  "movie onesie pie rookie sarnie selfie smoothie sweetie tie veggie zombie",
-  "ache brioche headache moustache mustache quiche canoe oboe shoe toe",
-].join(" ")
-  .words()
-  .map(word => copy word)
-
-// Only knows regular plurals. For any other heading, the editor can write the singular.
-fn singular(noun: Str) -> Text {
-  last_word = unicode.split_suffix_where(noun, c => unicode.is_letter(c)).1
-  if last_word is "series" | "species" or ["ss", "us", "is"].any(ending => noun.ends_with(ending)) {
-    return noun
-  }
-
-  stem = noun.trim_suffix("s")
-  if ending_in_e.has(last_word.trim_suffix("s")) { return stem }
-  if ["ches", "shes", "sses", "xes", "oes", "buses"].any(ending => noun.ends_with(ending)) {
-    return noun.trim_suffix("es")
-  }
-
-  if noun.strip_suffix("ies") is some(start) { "{start}y" } else { stem }
-}
-
-// Readers would expect these to follow the places, but entries are dealt out at random.
-fn gives_order(heading: Str) -> Bool {
-  noun = caseless(heading).trim_suffix("s")
-  noun is "time" | "finish time" | "finishing time" | "medal" | "position"
-}
-
-// Leaves out the parentheses after a heading, as in "Times (min) (chip)", unless more words follow.
-fn without_asides(heading: Str) -> Str {
-  start = heading.cut('(').0
-  var depth = 0, later_words = ""
-  for c in heading[start.size..].chars {
-    match c {
-      '(' => depth += 1
-      ')' if depth > 0 => depth -= 1
-      else => if depth == 0 { later_words.push_char(c) }
-    }
-  }
-
-  if has_nothing_to_read(later_words) { start.trim() } else { heading }
-}
-
 // Checks a category against the earlier ones, and records its heading.
-fn check_fits(category: Category, place_names: [Text], edit headings: Set<Text>) {
-  bare = without_asides(category.heading)
-  if gives_order(bare) {
+fn check_fits(category: Category, place_names: [Text], edit taken: Set<Text>) {
+  bare = headings.without_asides(category.heading)
+  if headings.gives_order(bare) {
     advice = "so leave it out or rename it"
     refuse("\"{bare}\" would give the finishing order, which every puzzle has, {advice}")
   }
@@ -313,9 +224,11 @@ fn check_fits(category: Category, place_names: [Text], edit headings: Set<Text>)
     refuse("\"{entry}\" would be taken for a finishing place, so give this category a phrase")
   }
 
-  heading = caseless(category.heading)
-  if heading is "place" | "places" { refuse("leave out the places, which every puzzle has") }
-  if not headings.add(heading) {
+  if headings.is_about_places(category.heading) {
+    refuse("leave out the places, which every puzzle has")
+  }
+
+  if not taken.add(caseless(category.heading)) {
     refuse("there's already a category called \"{category.heading}\"")
   }
 }
