@@ -1,7 +1,8 @@
 // Reads the editor's categories, one on each line, as in "Hometown (from *): Bath, Leeds, York".
-import unicode
 import ./appearance { as_read, caseless, has_nothing_to_read, is_printable, visible }
 import ./headings
+import ./lines { is_skipped, lines_of, split_line }
+import ./mistake { Mistake, refuse }
 import ./race { Item, Shape, places_category }
 
 // How a clue points to the runner that an entry belongs to.
@@ -99,9 +100,9 @@ pub fn Style.runner(self, entry: Str) -> Text {
 
 pub fn parse(text: Str) -> Categories {
   var all = List<Category>(), taken = Set<Text>(), runners = Set<Text>()
-  lines = lines_of(text)
-  has_runners = lines.any(line => lists_runners(line))
-  for at, line in lines {
+  file_lines = lines_of(text)
+  has_runners = file_lines.any(line => lists_runners(line))
+  for at, line in file_lines {
     // `runners` has every description so far, which is how `add` can tell that a new one differs.
     invariant all.size != 1 and are_even(all) and are_told_apart(all) and are_recorded(all, runners)
 
@@ -123,27 +124,6 @@ pub fn parse(text: Str) -> Categories {
 
   Categories { all }
 }
-
-// Spreadsheets and word processors end lines in more ways than the two that `Str.lines` knows.
-// Where files were joined, any line may begin with a byte order mark.
-fn lines_of(text: Str) -> List<Text> {
-  plain = text.replace("\r\n", "\n")
-  unicode
-    .split_where(plain, c => c is '\n'..='\r' | '\u{85}' | '\u{2028}' | '\u{2029}')
-    .map(line => unicode.split_prefix_where(line, c => c == '\u{feff}').1)
-    .map(line => unicode.words(line).join(" "))
-}
-
-// True for a blank line or a comment. A line with only a stray accent does show something, so it's
-// reported and not skipped, though `has_nothing_to_read` would be true of it.
-fn is_skipped(line: Str) -> Bool {
-  shown = visible(line)
-  shown.is_empty() or shown.starts_with("#")
-}
-
-data Mistake { message: Text }
-
-fn refuse(take message: Text) -> never { fail Mistake { message } }
 
 // True if the line is headed Runners or Names, and its entries are plain names.
 fn lists_runners(line: Str) -> Bool {
@@ -170,33 +150,6 @@ fn parse_line(line: Str, may_be_runners: Bool) -> Category {
   }
 
   Category { heading, style, entries }
-}
-
-// Splits a line into its heading, any phrase, and its list. Parentheses hold a phrase if there's
-// a * in them. Otherwise, as in "Best time (h:mm)", they and all that they hold are part of the
-// heading.
-fn split_line(line: Str) -> (Str, Str?, Str) {
-  var depth = 0, opened: Size = 0
-  for at, byte in line.bytes {
-    match byte {
-      ':' if depth == 0 => return (line[..at].trim(), none, line[at + 1..])
-      '(' => {
-        if depth == 0 { opened = at }
-        depth += 1
-      }
-      ')' if depth == 1 and line[opened..at].contains("*") => {
-        (between, rest) = line[at + 1..].cut(':')
-        list = (if visible(between).is_empty() { rest } else { none })
-          else refuse("a phrase has to come last, just before the colon")
-        return (line[..opened].trim(), line[opened + 1..at].trim(), list)
-      }
-      ')' if depth > 0 => depth -= 1
-      else => {}
-    }
-  }
-
-  if depth > 0 { refuse("a ( has no ) before the colon") }
-  refuse("expected a heading, a colon and a list, as in \"Runners: Ann, Bob, Cara\"")
 }
 
 fn means_names(phrase: Str) -> Bool { visible(phrase) == "*" }

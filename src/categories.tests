@@ -1,3 +1,4 @@
+import unicode
 import ./typing
 
 // What a clue calls the runner that has the first entry of a second category.
