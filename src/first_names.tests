@@ -1,8 +1,9 @@
+import ./parser
 import ./typing
 
 // Each category's entries, as the clues would word them.
 fn called(text: Str) -> Text {
-  names = categories.parse(text) catch _ { panic("these are valid") }
+  names = parser.parse(text) catch _ { panic("these are valid") }
   expect wording.double_meaning(names) is none
   shorten(names).all[1..].map(category => category.entries.join(", ")).join("; ")
 }
@@ -73,12 +74,12 @@ test "any runners are called by first or full names that the editor could have l
   pool: List<Text> = ["Al", "Al Lee", "al Roy", "Bo Lee", "Cy Ng", "1st Lt Fox", "Di or Bo"]
   full = [each(pool), each(pool), each(pool)].map(name => copy name)
   nicknames = "Nicknames (*): Cy, Al or Bo, Goat"
-  names = categories.parse("Runners: {full.join(", ")}\n{nicknames}") catch _ { return }
+  names = parser.parse("Runners: {full.join(", ")}\n{nicknames}") catch _ { return }
   if wording.double_meaning(names) is not none { return }
 
   short = shorten(names)
   entries = short.all[1].entries
-  expect categories.parse("Runners: {entries.join(", ")}\n{nicknames}").all == short.all
+  expect parser.parse("Runners: {entries.join(", ")}\n{nicknames}").all == short.all
   expect wording.double_meaning(short) is none
 
   // A name that was shortened fits just one of the names in the grid.

@@ -2,13 +2,13 @@ import cli
 import io
 import system
 import ./appearance
-import ./categories
 import ./choice { Wish }
 import ./edition
 import ./first_names
 import ./moves { Level }
 import ./output { Output }
 import ./pages
+import ./parser
 import ./wording
 
 // A seed that's picked for the editor is short enough to print on the page and type again.
@@ -97,7 +97,7 @@ fn run(options: Options) {
 
   // --first-names only reaches the clues and steps. All else has the categories as they were read.
   claim before edition.make(names: full, called: worded) {
-    last categories.parse returned read_in
+    last parser.parse returned read_in
       and full == read_in
       and worded == if options.first_names { first_names.shorten(full) } else { full }
   }
@@ -114,7 +114,7 @@ fn run(options: Options) {
   }
 
   text = io.read_text(options.file.path()) catch e { fail Failure.bad_files("{e}") }
-  names = categories.parse(text) catch problem { fail Failure.bad_categories(problem.text()) }
+  names = parser.parse(text) catch problem { fail Failure.bad_categories(problem.text()) }
   if wording.double_meaning(names) is some(sentence) {
     advice = "so reword an entry or a phrase"
     fail Failure.bad_categories("\"{sentence}\" would have two meanings, {advice}")

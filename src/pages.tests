@@ -1,8 +1,9 @@
 import ./edition { Edition }
 import ./first_names
+import ./parser
 
 fn made_from(text: Str, seed: u64) -> Edition {
-  names = categories.parse(text) catch _ { panic("these are valid") }
+  names = parser.parse(text) catch _ { panic("these are valid") }
   edition.make("Race", names, names, seed)
 }
 
@@ -54,7 +55,7 @@ test "first names are in the clues and steps, and full names in the grid and the
 ) {
   full: List<Text> = ["Ann Lee", "Bob Okafor", "Cara Singh"]
   text = trio_with_towns.replace("Ann, Bob, Cara", full.join(", "))
-  names = categories.parse(text)
+  names = parser.parse(text)
   made = edition.make("Race", names, first_names.shorten(names), seed)
   (short, long) = (made_from(trio_with_towns, seed), made_from(text, seed))
 

@@ -1,4 +1,5 @@
 import ./model { ann, blue, bob, cara, red }
+import ./parser
 import ./race { Relation, place_item }
 import ./steps { Finding }
 import ./typing
@@ -6,7 +7,7 @@ import ./typing
 const cat = Item { category: 3, index: 0 }
 
 fn names() -> Categories {
-  categories.parse("""
+  parser.parse("""
     Runners: Ann, Bob, Cara, Dev, Eli
     Shirts: red, blue, green, gold, white
     Pets (with the *): cat, dog, fish, newt, pony
@@ -82,23 +83,22 @@ test "case and invisible characters don't tell two sentences apart" {
   )
   (start, end) = (entry[..entry.size - 1], entry[entry.size - 1..])
   written = each(entry.upper_ascii(), "{start}{end.upper_ascii()}", "{start}\u{ad}{end}")
-  clashing = categories.parse("{earlier}, {written}")
+  clashing = parser.parse("{earlier}, {written}")
   expect double_meaning(clashing) is not none
-  expect double_meaning(categories.parse("{earlier}, {written}x")) is none
+  expect double_meaning(parser.parse("{earlier}, {written}x")) is none
 }
 
 test "a sentence has two meanings just when a reader would take its words for others" {
   (one, other, are_alike) = typing.two_words()
-  shirts = categories.parse("Shirts: {one}, red, {other} or red")
+  shirts = parser.parse("Shirts: {one}, red, {other} or red")
   expect (double_meaning(shirts) is not none) == are_alike
 }
 
 test "an invisible character in a phrase doesn't change how a clue is worded" {
   phrase = each("in *", "racing for *", "with *")
   at = each(0..=phrase.size)
-  plain = categories.parse("Runners: Ann, Bob\nKit ({phrase}): red, blue")
-  pasted =
-    categories.parse("Runners: Ann, Bob\nKit ({phrase[..at]}\u{200b}{phrase[at..]}): red, blue")
+  plain = parser.parse("Runners: Ann, Bob\nKit ({phrase}): red, blue")
+  pasted = parser.parse("Runners: Ann, Bob\nKit ({phrase[..at]}\u{200b}{phrase[at..]}): red, blue")
   told = model.clue(ann, :same, red)
   expect clue(pasted, told).replace("\u{200b}", "") == clue(plain, told)
 }
