@@ -21,3 +21,15 @@ pub fn two_words() -> (Text, Text, Bool) {
   (one, other) = (each(marks), each(marks))
   ("{start}{each(one)}{rest}", "{start}{each(other)}{rest}", one == other)
 }
+
+// Each way that Unicode has to end a line.
+pub const line_ends: List<Text> = [
+  "\n",
+  "\r\n",
+  "\r",
+  "\u{b}",
+  "\u{c}",
+  "\u{85}",
+  "\u{2028}",
+  "\u{2029}",
+]
