@@ -32,28 +32,18 @@ const invisibles: List<Text> = [
 ]
 
 test "a character that doesn't show can't tell two entries or headings apart" {
-  pasted = each(
-    "Ann\u{200b} Lee",
-    "A\u{ad}nn Lee",
-    "Ann \u{2060} Lee",
-    "Ann Lee\u{feff}",
-    "Ann\u{e0067} Lee",
-  )
+  unseen = each(invisibles)
+  pasted = each("Ann{unseen} Lee", "A{unseen}nn Lee", "Ann {unseen} Lee", "Ann Lee{unseen}")
   expect problem_in("Runners: Ann Lee, {pasted}")
     == "line 1: two entries would both be called \"{pasted}\""
   expect problem_in("Ann Lee: a, b\n{pasted}: c, d")
     == "line 2: there's already a category called \"{pasted}\""
-  expect problem_in("\u{200b}: Ann, Bob") == "line 1: the heading is missing"
 }
 
 test "flags that differ only in their tags are different entries" {
   england = "🏴\u{e0067}\u{e0062}\u{e0065}\u{e006e}\u{e0067}\u{e007f}"
   wales = "🏴\u{e0067}\u{e0062}\u{e0077}\u{e006c}\u{e0073}\u{e007f}"
   expect problem_in("Countries: {england}, {wales}") == "none"
-}
-
-test "invisible characters with a space between them are blank" {
-  expect problem_in("Runners: Ann, \u{200b} \u{200b}") == "line 1: an entry is blank"
 }
 
 test "whatever shows nothing is blank, as an entry or a heading" {

@@ -13,21 +13,19 @@ test "a heading suggests a phrase, and the editor can give another" {
   expect parse("Shirts: red, blue").all[1].style == :phrase("in ", "")
 }
 
-test "a club's colors aren't where a runner is from" {
-  expect runner_under("Club colours") == "the runner whose club colour was red"
-}
-
 test "the color of anything is worn or is called a color, wherever its line is" {
   owner = each("Runner", "Name", "Shirt", "Vest", "Home town", "City", "Country", "Club", "Hat")
   color = each("color", "colour")
   earlier = each("", "Runners: Ann, Bob\n")
   read = parse("{earlier}{owner} {color}{each("", "s")}: red, blue").all
-  expect read[read.size - 1].style
-    == if owner is "Shirt" | "Vest" {
-      :phrase("in ", "")
-    } else {
-      :phrase("whose {owner.lower_ascii()} {color} was ", "")
-    }
+  style = read[read.size - 1].style
+  before = if owner is "Shirt" | "Vest" {
+    "in "
+  } else {
+    "whose {owner.lower_ascii()} {color} was "
+  }
+
+  expect style == :phrase(before, "") and style.runner("red") == "the runner {before}red"
 }
 
 // How a heading is worded on the first line, with `later` below it.

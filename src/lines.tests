@@ -1,18 +1,16 @@
 import ./categories { Category }
 import ./parser { parse }
 import ./parsing { problem_in, runner_under }
-import ./race { Shape }
 import ./typing { line_ends }
-
-test "a file whose lines end in CR has a category on each" {
-  expect parse("Runners: Ann, Bob\rShirts: red, blue\r").shape()
-    == Shape { runners: 2, categories: 3 }
-}
 
 test "lines are read and counted alike, however each one ends" {
   (first, second) = (each(line_ends), each(line_ends))
+  plain = parse("Runners: Ann, Bob\nShirts: red, blue").all
+  expect plain.size == 3
+  expect parse("Runners: Ann, Bob{first}Shirts: red, blue{second}").all == plain
+
   text = "Runners: Ann, Bob{first}# note{second}Shirts: red, blue{first} {second}"
-  expect parse(text).all == parse("Runners: Ann, Bob\nShirts: red, blue").all
+  expect parse(text).all == plain
   expect problem_in("{text}Pets: cat,") == "line 5: an entry is blank"
 }
 

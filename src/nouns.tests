@@ -1,10 +1,5 @@
 import ./parsing { problem_in, runner_under }
 
-test "a heading's singular is spelled right" {
-  expect runner_under("Companies") == "the runner whose company was red"
-  expect runner_under("Ties") == "the runner whose tie was red"
-}
-
 // Things that a club might list for each runner, with plurals of every regular kind.
 const nouns: List<(Text, Text)> = [
   "age/ages bib/bibs course/courses relay/relays time/times trainer/trainers shoe/shoes",
@@ -22,8 +17,9 @@ const nouns: List<(Text, Text)> = [
 test "a clue has the singular, whether the heading does or not" {
   (one, many) = each(nouns)
   start = each("", "best ", "post-")
-  heading = "{start}{each(one, many)}"
-  if heading is "time" | "times" {
+  lower = "{start}{each(one, many)}"
+  heading = each(copy lower, "{lower[..1].upper_ascii()}{lower[1..]}")
+  if lower is "time" | "times" {
     expect problem_in("{heading}: red, blue").contains("would give the finishing order")
   } else {
     expect runner_under(heading) == "the runner whose {start}{one} was red"

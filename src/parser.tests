@@ -17,7 +17,6 @@ test "a mistake is reported with its line" {
   expect problem_in("\nAnn, Bob").starts_with("line 2: expected a heading, a colon and a list")
   expect problem_in("(in *): red, blue") == "line 1: the heading is missing"
   expect problem_in("Runners: Ann, Bob,") == "line 1: an entry is blank"
-  expect problem_in("Runners: Ann, \u{200b}") == "line 1: an entry is blank"
   expect problem_in("Runners: Ann").starts_with("line 1: a race needs two or more runners")
   expect problem_in("Hats (* *): a, b") == "line 1: a phrase can only have one *"
   expect problem_in("Runners: A\u{1b}, B") == "line 1: there's a character that can't be printed"
@@ -29,26 +28,17 @@ test "a mistake is reported with its line" {
     == "line 2: there's already a category called \"pets\""
 }
 
-test "no two entries may be described alike" {
+test "no two entries or places may be described alike" {
   expect problem_in("Runners: Ann, ANN") == "line 1: two entries would both be called \"ANN\""
   expect problem_in("Shirts: red, blue\nHats (in *): green, red")
     == "line 2: two entries would both be called \"the runner in red\""
   expect problem_in("Shirts: red, blue\nHats (in the * hat): blue, red") == "none"
-}
-
-test "an entry can't be described as a place is" {
   expect problem_in("Runners: Ann, Whoever finished 2nd")
     == "line 1: two entries would both be called \"Whoever finished 2nd\""
 }
 
 test "a mistake in the runners' line isn't blamed on the first" {
   expect problem_in("Waves: 1st, 2nd\nRunners: Ann, Bob,") == "line 2: an entry is blank"
-}
-
-test "a runner can't be named like a place" {
-  expect problem_in("Waves: 1st, 2nd\nAthletes (*): Ann, Bob")
-    == "line 1: \"1st\" would be taken for a finishing place, so give this category a phrase"
-  expect problem_in("Waves: 1st, 2nd\nRunners: Ann, Bob") == "none"
 }
 
 test "a place's name is only an entry if a phrase says what else it means" {
@@ -59,6 +49,11 @@ test "a place's name is only an entry if a phrase says what else it means" {
   expect problem_in("{as_names}: {list}")
     .contains("\"{entry}\" would be taken for a finishing place")
   expect problem_in("{each("{earlier}Waves", "Waves (in the * wave)")}: {list}") == "none"
+
+  // A first heading that isn't known only gives names if no later one is Runners or Names.
+  expect problem_in("Waves: 1st, 2nd\nAthletes (*): Ann, Bob")
+    == "line 1: \"1st\" would be taken for a finishing place, so give this category a phrase"
+  expect problem_in("Waves: 1st, 2nd\nRunners: Ann, Bob") == "none"
 }
 
 test "any text is read or refused" (label: Text, list: Text) {
