@@ -3,12 +3,13 @@ import io
 import system
 import ./appearance
 import ./choice { Wish }
-import ./edition
+import ./edition { Edition }
+import ./failure { Failure }
 import ./first_names
 import ./moves { Level }
-import ./output { Output }
 import ./pages
 import ./parser
+import ./saving { Output }
 import ./wording
 
 // A seed that's picked for the editor is short enough to print on the page and type again.
@@ -69,13 +70,16 @@ fn fresh_start(wish: Wish) -> u64 {
   u64(Random.below(fresh_seeds - later_tries))
 }
 
-type Failure = bad_categories(Text) | no_match(Text) | bad_files(Text) | not_written(Text)
-
-const same_outputs = "--page and --key name the same file"
-
 // `run` is the only way to save a file, or to put one back.
-claim never uses files except [files.read, Output.save, Output.put_back]
-claim never uses Output.save except [run]
+claim never uses files except [
+  files.read,
+  saving.save_by_draft,
+  Output.save_directly,
+  Output.put_back,
+]
+
+claim never uses saving.save_by_draft except [run]
+claim never uses Output.save_directly except [run]
 claim never uses Output.put_back except [run]
 
 fn run(options: Options) {
@@ -103,10 +107,12 @@ fn run(options: Options) {
   }
 
   // Both pages and the printed text come from it, and the key only goes to the key's file.
-  claim before Output.save(saved) {
-    last edition.make returned made
-      and ((identical(options.page, some(saved.file)) and saved.svg == pages.puzzle(made.handout))
-        or (identical(options.key, some(saved.file)) and saved.svg == pages.key(made)))
+  claim before saving.save_by_draft(file, svg) {
+    last edition.make returned made and belongs_in(file, svg, options, made)
+  }
+
+  claim before Output.save_directly(saved) {
+    last edition.make returned made and belongs_in(saved.file, saved.svg, options, made)
   }
 
   claim before io.write_stdout(printed) {
@@ -120,9 +126,7 @@ fn run(options: Options) {
     fail Failure.bad_categories("\"{sentence}\" would have two meanings, {advice}")
   }
 
-  refuse_same(options.page, options.file, "--page would overwrite the categories")
-  refuse_same(options.key, options.file, "--key would overwrite the categories")
-  refuse_same(options.key, options.page, same_outputs)
+  saving.check_files_differ(options.file, options.page, options.key)
 
   wish = options.wish()
   called = if options.first_names { first_names.shorten(names) } else { copy names }
@@ -131,49 +135,15 @@ fn run(options: Options) {
     fail Failure.no_match(e.message())
   }
 
-  var page = options.page.map(file => Output(file, pages.puzzle(made.handout)))
-  var key = options.key.map(file => Output(file, pages.key(made)))
-  save_both(edit page, edit key) catch failure {
-    put_back(page)
-    put_back(key)
-    fail failure
-  }
-
+  page = options.page.map(file => Output(file, pages.puzzle(made.handout)))
+  key = options.key.map(file => Output(file, pages.key(made)))
+  saving.save_or_undo(page, key)
   io.write_stdout(made.text()) catch e { fail Failure.not_written("{e}") }
 }
 
-// Both are written in full before either replaces a file, so a failure seldom needs undoing.
-fn save_both(edit page: Output?, edit key: Output?) {
-  {
-    page_file = page?.file
-    if edit page is some(first) {
-      first.save(() => save_key(edit key, page_file))
-    } else {
-      save_key(edit key, page_file)
-    }
-  } catch io.Error(e) {
-    fail Failure.not_written("{e}")
-  }
-}
-
-fn save_key(edit key: Output?, page_file: cli.File?) {
-  if edit key is some(saved) {
-    saved.save(() => {})
-  }
-
-  // Two names for a new file only turn out to be the same once it exists.
-  refuse_same(key?.file, page_file, same_outputs)
-}
-
-fn put_back(saved: Output?) {
-  undone = saved else return
-  undone.put_back() catch e { Log.line("race: a file may not be as it was: {e}") }
-}
-
-fn refuse_same(output: cli.File?, other: cli.File?, message: Str) {
-  (some(first), some(second)) = (output, other) else return
-  is_same = io.is_same_file(first.path(), second.path()) catch e { fail Failure.bad_files("{e}") }
-  if is_same { fail Failure.bad_files(message) }
+spec fn belongs_in(file: cli.File, svg: Str, options: Options, made: Edition) -> Bool {
+  (identical(options.page, some(file)) and svg == pages.puzzle(made.handout))
+    or (identical(options.key, some(file)) and svg == pages.key(made))
 }
 
 fn report_error(exit_code: u8, message: Str) -> u8 {
