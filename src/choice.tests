@@ -1,3 +1,5 @@
+import server/scenarios { CommandResult, read_file, run_command, write_file }
+import ./main { all_files, expected, number_in, with_tool }
 import ./maker
 import ./model { small }
 
@@ -43,4 +45,59 @@ test "it finds what a look through the model's levels does" {
         == "no match in 200 puzzles from number {start} (fewest clues: {fewest.join(", ")})"
     }
   }
+}
+
+// The tests from here on run the real main on a simulated machine.
+
+const four = "Runners: Ann, Bob, Cara, Dev\nShirt colors: red, blue, green, gold\n"
+const four_with_towns = four + "Hometowns: Bath, Derby, Leeds, Ripon\n"
+const three = "Runners: Ann, Bob, Cara\nShirt colors: red, blue, green\n"
+
+test "it gives the first match, and that number alone remakes the text and both pages"
+    with scenarios {
+  (text, options, seed) = each(
+    (three, "--seed 4", 4),
+    (four, "--seed 1 --level hard", 13),
+    (four, "--seed 2 --level medium --max-clues 6", 16),
+    (three, "--seed 18446744073709551614 --level easy", 0),
+    (four_with_towns, "--seed 436 --max-clues 6", 635),
+    (three, "--seed 4 --max-clues 99999999999999999999999", 4),
+  )
+  with_tool(() => {
+    write_file("c", text)
+    found = run_command("c {options} --page page.svg --key key.svg")
+    expect found == CommandResult { stdout: expected("search-{seed}.txt") }
+    expect run_command("c --seed {seed} --page later-page.svg --key later-key.svg") == found
+    expect read_file("later-page.svg") == read_file("page.svg")
+    expect read_file("later-key.svg") == read_file("key.svg")
+  })
+}
+
+test "with no match it prints and saves nothing, and gives each level's fewest clues"
+    with scenarios {
+  (text, options, ending) = each(
+    (three, "--seed 1 --level hard", "1 (fewest clues: easy 3, medium 3, hard none)"),
+    (three, "--seed 1 --level easy --max-clues 1", "1 (fewest clues: easy 3, medium 3, hard none)"),
+    (four_with_towns, "--seed 435 --max-clues 6", "435 (fewest clues: easy 7, medium 7, hard 7)"),
+  )
+  with_tool(() => {
+    write_file("c", text)
+    write_file("page.svg", "last month's")
+    before = all_files()
+    expect run_command("c {options} --page page.svg --key key.svg") == CommandResult {
+      exit_code: 1,
+      stderr: "race: no match in 200 puzzles from number {ending}\n",
+    }
+
+    expect all_files() == before
+  })
+}
+
+test "a fresh search finds a short number that makes its puzzle again" with scenarios {
+  with_tool(() => {
+    fresh = run_command("trio --level medium")
+    seed = number_in(fresh.stdout)
+    expect seed.size <= 6 and fresh.stdout.contains("(puzzle {seed}, medium)\n")
+    expect run_command("trio --seed {seed}") == fresh
+  })
 }

@@ -1,3 +1,5 @@
+import server/scenarios { CommandResult, run_command, write_file }
+import ./main { check_prints, with_tool }
 import ./parser
 import ./typing
 
@@ -87,4 +89,79 @@ test "any runners are called by first or full names that the editor could have l
     fitting = full.filter(name => name.lower_ascii().words().first() == entry.lower_ascii())
     expect entry == full[at] or fitting == [full[at]]
   }
+}
+
+// The tests from here on run the real main on a simulated machine.
+
+const full_names = "Runners: Ann Lee, Bob Okafor, Cara Singh\nShirt colors: red, blue, green\n"
+
+test "--first-names shortens the runners in the clues and steps, and nothing else" with scenarios {
+  (text, options, name) = each(
+    (full_names, "--seed 4 --first-names", "short"),
+    (full_names, "--seed 4", "full"),
+    (
+      "Runners: Anne-Marie Roy, Olu, Mary Jo van Dijk, Tomás O'Hara\n"
+        + "Hometowns: New York, St Ives, Bath, Milton Keynes\n",
+      "--seed 3 --first-names",
+      "odd",
+    ),
+    (
+      "Coaches (coached by *): Pat Doyle, Sue Marsh, Tim Frost\n"
+        + "Names: Ann Lee, Bob Okafor, Cara Singh\n"
+        + "Nicknames (*): Mountain Goat, Steady Eddie, Pocket Rocket\n",
+      "--seed 2 --title \"Ann Lee's Last Race\" --first-names",
+      "coached",
+    ),
+    (
+      "Runners: Ann Lee, Bob Okafor, Cara Singh, Dev Patel\nShirt colors: red, blue, green, gold\n",
+      "--seed 2 --level medium --max-clues 6 --first-names",
+      "searched",
+    ),
+    (
+      "Shirts: sky blue, dark red\nHometowns: New York, St Ives\n",
+      "--seed 1 --first-names",
+      "nameless",
+    ),
+    (
+      "Runners: Ann Lee, Ann Roy, Eddie Fox, Cy Ng\nNicknames (*): Eddie, Goat, Rocket, Hare\n",
+      "--seed 1 --first-names",
+      "misread",
+    ),
+  )
+  check_prints("first-names-{name}", text, options)
+}
+
+test "two runners with one first name are told apart in the same puzzle" with scenarios {
+  with_tool(() => {
+    write_file("c", full_names.replace("Cara", "Ann"))
+    whole = run_command("c --seed 4").stdout
+    expect whole.contains("\n1. The runner in green finished immediately ahead of Ann Lee.\n")
+    shortened = whole.replace("Bob Okafor was", "Bob was").replace("Bob Okafor fin", "Bob fin")
+    expect shortened != whole
+    expect run_command("c --seed 4 --first-names") == CommandResult { stdout: shortened }
+  })
+}
+
+test "runners stay whole if only a full stop or a mark's shape sets their first names apart"
+    with scenarios {
+  (name, runners, seed) = each(
+    ("doctors", "Dr. Patel, Dr Fox, Ann Lee", 27),
+    ("look-alikes", "D'Arcy Lee, D’Arcy Roy, Anne-Marie Lee, Anne\u{2010}Marie Roy, Cy Ng", 1),
+  )
+  check_prints(name, "Runners: {runners}\n", "--seed {seed} --first-names")
+}
+
+test "--first-names takes no value, and a run that fails without it fails in the same way"
+    with scenarios {
+  with_tool(() => {
+    expect run_command("trio --first-names=yes").exit_code == 2
+    expect run_command("--first-names trio --seed 1") == run_command("trio --seed 1")
+
+    write_file("full", full_names)
+    write_file("odd", "Runners: Ann Lee, in red\nShirts: red, blue")
+    for command in ["uneven", "odd", "full --seed 1 --level hard"] {
+      refusal = run_command(command)
+      expect refusal.exit_code == 1 and run_command("{command} --first-names") == refusal
+    }
+  })
 }

@@ -1,3 +1,5 @@
+import server/scenarios { CommandResult, run_command, write_file }
+import ./main { check_prints, with_tool }
 import ./model { ann, blue, bob, cara, red }
 import ./parser
 import ./race { Relation, place_item }
@@ -101,4 +103,37 @@ test "an invisible character in a phrase doesn't change how a clue is worded" {
   pasted = parser.parse("Runners: Ann, Bob\nKit ({phrase[..at]}\u{200b}{phrase[at..]}): red, blue")
   told = model.clue(ann, :same, red)
   expect clue(pasted, told).replace("\u{200b}", "") == clue(plain, told)
+}
+
+// The tests from here on run the real main on a simulated machine.
+
+test "a sentence that ends in an entry's full stop gets no second one" with scenarios {
+  text = """
+    Runners: Ann B., Ann C., Bob Jr.
+    Clubs (from *): Ripon A.C., Otley A.C., Westward Ho!
+    Distances (who ran * miles): 1.5, 15, 150
+    """
+  check_prints("full-stops", text, "--seed 1")
+}
+
+test "categories that would give a sentence two meanings are refused" with scenarios {
+  (text, sentence) = each(
+    ("Runners: Ann, Bob, Cara\nShirts: red, blue, red or blue", "Ann was in red or blue"),
+    ("Runners: Ann, Bob, Cara\nShirts: red, blue, Red or Blue", "Ann was in red or blue"),
+    ("Runners: Ann, in red\nShirts: red, blue", "Ann was in red"),
+    ("Pairs: Al, Al and Bo, Bo and Cy, Cy", "Al and Bo and Cy finished next to each other"),
+    ("Runners: Ian, ıan", "Ian finished 1st"),
+  )
+  with_tool(() => {
+    write_file("odd", text)
+    message = "race: \"{sentence}\" would have two meanings, so reword an entry or a phrase\n"
+    expect run_command("odd") == CommandResult { exit_code: 1, stderr: message }
+  })
+}
+
+test "an entry may hold \"and\" or \"or\" if it can only be read one way" with scenarios {
+  with_tool(() => {
+    write_file("odd", "Runners: Ann, Bob, Cara\nShirts: red, red and white, white or cream")
+    expect run_command("odd").exit_code == 0
+  })
 }
