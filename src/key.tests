@@ -1,7 +1,8 @@
 import ./maker
 import ./model { ann, bob, cara, clue }
 
-fn key_for(shape: Shape, clues: [Clue]) -> List<Step> {
+// The key that the solver gives if it may use all five moves, as it did before there were levels.
+pub fn with_all_moves(shape: Shape, clues: [Clue]) -> List<Step> {
   explain(shape, clues, solver.solve(shape, clues).deductions)
 }
 
@@ -13,7 +14,7 @@ test "a step cites its clue and the steps that it needs" {
 
   crossed = Finding { subject: place_item(2), others: [ann, bob], is_tick: false }
   last = Finding { subject: place_item(2), others: [cara], is_tick: true }
-  expect key_for(Shape { runners: 3, categories: 2 }, clues) == [
+  expect with_all_moves(Shape { runners: 3, categories: 2 }, clues) == [
     Step { clue: 0, grounds: [], finding: placed[0] },
     Step { clue: 1, grounds: [Ground { finding: placed[0], steps: [0] }], finding: placed[1] },
     Step { clue: none, grounds: [Ground { finding: crossed, steps: [0, 1] }], finding: last },
@@ -25,7 +26,7 @@ test "every step follows, every clue is used, and no step leads nowhere" {
   shape = Shape { runners, categories }
   for seed in 0..20 {
     clues = maker.draft(shape, u64(seed)).clues
-    steps = key_for(shape, clues)
+    steps = with_all_moves(shape, clues)
     for at, step in steps {
       expect step.follows(shape, clues, steps[..at])
 

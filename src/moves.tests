@@ -1,16 +1,10 @@
 import ./maker
 import ./model { ann, blue, bob, cara, clue, green, red, small }
-import ./steps { Ground }
+import ./steps { Ground, cross, tick }
 
 const first = place_item(0)
 const second = place_item(1)
 const third = place_item(2)
-
-fn tick(subject: Item, other: Item) -> Finding {
-  Finding { subject, others: [other], is_tick: true }
-}
-
-fn cross(subject: Item, others: [Item]) -> Finding { Finding { subject, others, is_tick: false } }
 
 // The easiest level at which a step that cites these facts can have this finding.
 fn level_for(clues: [Clue], facts: [Finding], finding: Finding) -> Level? {

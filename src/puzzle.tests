@@ -68,14 +68,15 @@ test "a step that's true, but that no sentence could say, is refused" {
 // The shape of examples/club.txt.
 const club_shape = Shape { runners: 5, categories: 4 }
 
-fn Puzzle.usual_key(self) -> List<Step> {
-  key.explain(@shape, @clues, solver.solve(@shape, @clues).deductions)
-}
-
 test "a key that goes beyond the level is refused" {
   (seed, level) = each((6, Level.easy), (18, Level.easy), (1, Level.easy), (1, Level.medium))
   made = make(club_shape, u64(seed))
-  expect check(club_shape, made.draft(), level, made.usual_key()) fails :key_above_level
+  expect check(
+    club_shape,
+    made.draft(),
+    level,
+    key.with_all_moves(made.shape, made.clues),
+  ) fails :key_above_level
 }
 
 test "a level is refused if an easier one solves the puzzle" {
@@ -92,17 +93,17 @@ test "a puzzle has the level that the model gives its clues" (seed: u64) {
 test "the club's puzzle 6 gets a new key, but an easy key that kept to its level stays" {
   (seed, stays) = each((6, false), (3, true), (28, true), (45, true))
   made = make(club_shape, u64(seed))
-  expect made.level == :easy and (made.steps == made.usual_key()) == stays
+  expect made.level == :easy and (made.steps == key.with_all_moves(made.shape, made.clues)) == stays
 }
 
 test "a key only changes if it's easy, and found a pair of entries from other steps" (seed: u64) {
   made = make(Shape { runners: each(2, 3, 5), categories: each(3, 4) }, seed)
-  usual = made.usual_key()
-  strays = usual.any(step => {
+  unrestricted = key.with_all_moves(made.shape, made.clues)
+  strays = unrestricted.any(step => {
     step.grounds.size > 0
       and step.finding.subject.category > 0
       and step.finding.others[0].category > 0
   })
 
-  expect (made.steps != usual) == (made.level == :easy and strays)
+  expect (made.steps != unrestricted) == (made.level == :easy and strays)
 }

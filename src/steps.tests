@@ -1,10 +1,12 @@
 import ./model { AnyClue, AnyItem, all_tables, ann, blue, bob, cara, clue, green, lead, red, small }
 
-fn tick(subject: Item, other: Item) -> Finding {
+pub fn tick(subject: Item, other: Item) -> Finding {
   Finding { subject, others: [other], is_tick: true }
 }
 
-fn cross(subject: Item, others: [Item]) -> Finding { Finding { subject, others, is_tick: false } }
+pub fn cross(subject: Item, others: [Item]) -> Finding {
+  Finding { subject, others, is_tick: false }
+}
 
 fn from_clue(finding: Finding) -> Step { Step { clue: 0, grounds: [], finding } }
 

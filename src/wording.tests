@@ -3,7 +3,7 @@ import ./main { check_prints, with_tool }
 import ./model { ann, blue, bob, cara, red }
 import ./parser
 import ./race { Relation, place_item }
-import ./steps { Finding }
+import ./steps { cross }
 import ./typing
 
 const cat = Item { category: 3, index: 0 }
@@ -21,8 +21,6 @@ fn names() -> Categories {
 fn worded(first: Item, relation: Relation, second: Item) -> Text {
   clue(names(), Clue { first, relation, second })
 }
-
-fn crosses(subject: Item, others: [Item]) -> Finding { Finding { subject, others, is_tick: false } }
 
 test "each kind of clue has its own words" {
   expect worded(ann, :somewhere_ahead, red) == "Ann finished somewhere ahead of the runner in red."
@@ -54,24 +52,24 @@ test "two clues that read the same mean the same" {
 
 test "a step gives its clue, its grounds and its finding" {
   clues = [model.clue(red, :different, ann), model.clue(red, :somewhere_ahead, bob)]
-  expect step(names(), clues, Step { clue: 0, grounds: [], finding: crosses(red, [ann]) })
+  expect step(names(), clues, Step { clue: 0, grounds: [], finding: cross(red, [ann]) })
     == "Clue 1 says that Ann wasn't in red."
 
   late = [place_item(4), place_item(2), place_item(3)]
-  grounds = [Ground { finding: crosses(bob, late), steps: [0, 3, 4] }]
-  finding = crosses(red, [place_item(1), place_item(2)])
+  grounds = [Ground { finding: cross(bob, late), steps: [0, 3, 4] }]
+  finding = cross(red, [place_item(1), place_item(2)])
   expect step(names(), clues, Step { clue: 1, grounds, finding })
     == "The runner in red finished somewhere ahead of Bob (clue 2). "
       + "Bob finished 1st or 2nd (steps 1, 4 and 5). So the runner in red didn't finish 2nd or 3rd."
 
-  expect stated(names(), statement.plain(names().shape(), crosses(place_item(0), [cara, ann])))
+  expect stated(names(), statement.plain(names().shape(), cross(place_item(0), [cara, ann])))
     == "whoever finished 1st wasn't Ann or Cara"
 }
 
 test "a step that needs more than its clue doesn't say that the clue says it" {
   clues = [model.clue(ann, :same, red)]
-  grounds = [Ground { finding: crosses(red, [place_item(0)]), steps: [9] }]
-  expect step(names(), clues, Step { clue: 0, grounds, finding: crosses(ann, [place_item(0)]) })
+  grounds = [Ground { finding: cross(red, [place_item(0)]), steps: [9] }]
+  expect step(names(), clues, Step { clue: 0, grounds, finding: cross(ann, [place_item(0)]) })
     == "Ann was in red (clue 1). The runner in red didn't finish 1st (step 10). "
       + "So Ann didn't finish 1st."
 }
