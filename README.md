@@ -157,8 +157,8 @@ carry them toward what readers see:
 | A step cites just the clue and the steps that were checked, by their numbers (src/wording.stet). | The English around the numbers. |
 | What a step says of the runners means what was checked, even where "didn't finish 3rd, 4th or 5th" becomes "finished 1st or 2nd" (src/statement.stet). | Turning the runner, the entries and "was" or "wasn't" into English. |
 | Each clue and step is passed to the drawing code once, in order, with the number that it's cited by. The key's table is passed the result (src/pages.stet). | The SVG that's drawn from them. |
-| A search gives the first of its 200 puzzles that counts as a match, and only fails if none does. Then no puzzle is printed or saved (src/choice.stet, src/main.stet). | That a puzzle counts as a match just when it has the level and length that you asked for. The exit code, and the message about the fewest clues. |
-| With no search, a number gives its own puzzle. A fresh number is below a million (src/choice.stet, src/main.stet). | That the text and both pages show the number. |
+| A search gives the first of its 200 puzzles that counts as a match, and only fails if none does. Then no puzzle is printed or saved (src/search.stet, src/main.stet). | That a puzzle counts as a match just when it has the level and length that you asked for. The exit code, and the message about the fewest clues. |
+| With no search, a number gives its own puzzle. A fresh number is below a million (src/search.stet, src/main.stet). | That the text and both pages show the number. |
 | The text and both pages come from one puzzle, which is the one that its number makes, with the level that was checked. `--page` gets the readers' page and `--key` the key (src/main.stet, src/edition.stet). | That the level is shown, that the files are saved, and that two names for one file are refused. |
 
 The first three rows don't prove that a reader can tell two names or sentences apart. That case, invisible

@@ -1,10 +1,10 @@
 // A puzzle in the editor's words: all that the text and the pages show.
 import unicode
 import ./categories { Categories }
-import ./choice { Match, Wish }
 import ./moves { Level }
 import ./puzzle { Puzzle }
 import ./race { Table }
+import ./search { Match, Wish }
 import ./wording
 
 // What readers get. It has no answer, so a page that's drawn from it can't give one away.
@@ -44,7 +44,7 @@ pub fn make(
   }
 
   claim if succeeds {
-    result.handout.seed == choice.first_match(names.shape(), start, wish).seed
+    result.handout.seed == search.first_match(names.shape(), start, wish).seed
   }
 
   claim if succeeds { result.handout.seed -% start < 200 }
@@ -52,7 +52,7 @@ pub fn make(
     succeeds and result.handout.seed == start
   }
 
-  Match { seed, made: checked } = choice.first_match(names.shape(), start, wish)
+  Match { seed, made: checked } = search.first_match(names.shape(), start, wish)
   clues = checked.clues.map(clue => wording.clue(called, clue))
   steps = checked.steps.map(step => wording.step(called, checked.clues, step))
   handout = Handout { title, seed, level: checked.level, names, clues }

@@ -2,7 +2,6 @@ import cli
 import io
 import system
 import ./appearance
-import ./choice { Wish }
 import ./edition { Edition }
 import ./failure { Failure }
 import ./first_names
@@ -10,6 +9,7 @@ import ./moves { Level }
 import ./pages
 import ./parser
 import ./saving { Output }
+import ./search { Wish }
 import ./wording
 
 // A seed that's picked for the editor is short enough to print on the page and type again.
@@ -66,7 +66,7 @@ fn fresh_start(wish: Wish) -> u64 {
   claim result < 1_000_000
   claim if wish.level is not none or wish.max_clues is not none { result + 199 < 1_000_000 }
 
-  later_tries = if wish == Wish {} { 0 } else { choice.tries - 1 }
+  later_tries = if wish == Wish {} { 0 } else { search.tries - 1 }
   u64(Random.below(fresh_seeds - later_tries))
 }
 

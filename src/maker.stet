@@ -5,7 +5,7 @@
 // can't see. Such a clue is dropped too, and new ones are written in its place.
 import random { Rng }
 import ./race { Clue, Item, Relation, Shape, Table, places_category }
-import ./search
+import ./rivals { find_rival }
 import ./solver
 
 // A clue that takes more guesses than this to justify is quicker to replace.
@@ -115,7 +115,7 @@ fn Maker.prune(edit self) {
 fn Maker.find_rivals(edit self) -> Size? {
   for at in 0..@candidates.size {
     if @candidates[at].rival is not none { continue }
-    rival = search.find_rival(@shape, @clues_without(at), @answer, guesses_per_rival) else return at
+    rival = find_rival(@shape, @clues_without(at), @answer, guesses_per_rival) else return at
     @candidates[at].rival = rival
   }
 
