@@ -8,43 +8,45 @@ import ./search { Match, Wish }
 import ./wording
 
 // What readers get. It has no answer, so a page that's drawn from it can't give one away.
-pub data Handout { title: Text, seed: u64, level: Level, names: Categories, clues: List<Text> }
+pub data Handout { title: Text, seed: u64, level: Level, categories: Categories, clues: List<Text> }
 
 pub type Edition {
   pub readonly handout: Handout,
   pub readonly steps: List<Text>,
-  pub readonly called: Categories,  // what the clues and steps call the entries
+  pub readonly worded: Categories,  // the categories as the clues and steps word them
   checked: Puzzle,
 }
   // It's the puzzle that its number makes, and shows the level that was checked.
-  claim @checked == puzzle.make(@handout.names.shape(), @handout.seed)
-  claim @checked.shape == @handout.names.shape() == @called.shape()
+  claim @checked == puzzle.make(@handout.categories.shape(), @handout.seed)
+  claim @checked.shape == @handout.categories.shape() == @worded.shape()
   claim @handout.level == @checked.level
 
   // It words each clue and step that was checked, in the same order, and no others.
   claim @handout.clues.size == @checked.clues.size
-  claim every at, clue in @checked.clues { @handout.clues[at] == wording.clue(@called, clue) }
+  claim every at, clue in @checked.clues { @handout.clues[at] == wording.clue(@worded, clue) }
   claim @steps.size == @checked.steps.size
   claim every at, step in @checked.steps {
-    @steps[at] == wording.step(@called, @checked.clues, step)
+    @steps[at] == wording.step(@worded, @checked.clues, step)
   }
 
 // Words the first puzzle from number `start` on that meets the wish. Its clues and steps use
-// `called`, and all the rest uses `names`.
+// `worded`, and all the rest uses `categories`.
 pub fn make(
   title: Str,
-  names: Categories,
-  called: Categories,
+  categories: Categories,
+  worded: Categories,
   start: u64,
   wish: Wish = Wish {},
 ) -> Edition uses nothing {
-  proved require called.shape() == names.shape()
+  proved require worded.shape() == categories.shape()
   claim if succeeds {
-    result.handout.title == title and result.handout.names == names and result.called == called
+    result.handout.title == title
+      and result.handout.categories == categories
+      and result.worded == worded
   }
 
   claim if succeeds {
-    result.handout.seed == search.first_match(names.shape(), start, wish).seed
+    result.handout.seed == search.first_match(categories.shape(), start, wish).seed
   }
 
   claim if succeeds { result.handout.seed -% start < 200 }
@@ -52,11 +54,11 @@ pub fn make(
     succeeds and result.handout.seed == start
   }
 
-  Match { seed, made: checked } = search.first_match(names.shape(), start, wish)
-  clues = checked.clues.map(clue => wording.clue(called, clue))
-  steps = checked.steps.map(step => wording.step(called, checked.clues, step))
-  handout = Handout { title, seed, level: checked.level, names, clues }
-  Edition { handout, steps, called, checked }
+  Match { seed, made: checked } = search.first_match(categories.shape(), start, wish)
+  clues = checked.clues.map(clue => wording.clue(worded, clue))
+  steps = checked.steps.map(step => wording.step(worded, checked.clues, step))
+  handout = Handout { title, seed, level: checked.level, categories, clues }
+  Edition { handout, steps, worded, checked }
 }
 
 // The finishing table: a row for each place, with an entry of each category.
@@ -65,31 +67,34 @@ pub fn Edition.result_rows(self) -> List<List<Text>> {
   claim every row in result { row.size == @checked.shape.categories }
 
   // Each entry is in its category's column, and in the row of the place that it has in the answer.
-  claim every column, category in @handout.names.all {
+  claim every column, category in @handout.categories.all {
     every index, entry in category.entries {
       result[@checked.answer.places[column][index]][column] == entry
     }
   }
 
-  names = @handout.names
-  List.filled_by(names.shape().runners, place => row_for(names, @checked.answer, place))
+  categories = @handout.categories
+  List.filled_by(categories.shape().runners, place => row_for(categories, @checked.answer, place))
 }
 
-fn row_for(names: Categories, answer: Table, place: Size) -> List<Text> {
-  proved require names.shape().allows(answer)
-  claim result.size == names.all.size
-  claim every column, category in names.all {
+fn row_for(categories: Categories, answer: Table, place: Size) -> List<Text> {
+  proved require categories.shape().allows(answer)
+  claim result.size == categories.all.size
+  claim every column, category in categories.all {
     every index, entry in category.entries {
       if answer.places[column][index] == place { result[column] == entry }
     }
   }
 
-  List.filled_by(names.all.size, category => copy names.entry(answer.item_at(category, place)))
+  List.filled_by(
+    categories.all.size,
+    category => copy categories.entry(answer.item_at(category, place)),
+  )
 }
 
 pub fn Edition.text(self) -> Text uses nothing {
-  lists = @handout.names.all[1..].map(each => "{each.heading}: {each.entries.join(", ")}")
-  table = [@handout.names.all.map(category => category.heading)] + @result_rows()
+  lists = @handout.categories.all[1..].map(each => "{each.heading}: {each.entries.join(", ")}")
+  table = [@handout.categories.all.map(category => category.heading)] + @result_rows()
   sections = [
     "{@handout.title} (puzzle {@handout.seed}, {@handout.level.name})",
     lists.join("\n"),

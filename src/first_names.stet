@@ -4,14 +4,14 @@ import ./categories { Categories }
 import ./wording
 
 // The categories as the clues and steps word them with --first-names.
-pub fn shorten(names: Categories) -> Categories uses nothing {
-  claim result.shape() == names.shape() and only_shortens_runners(names, result)
+pub fn shorten(categories: Categories) -> Categories uses nothing {
+  claim result.shape() == categories.shape() and only_shortens_runners(categories, result)
 
   // It gives no sentence a second meaning.
-  claim if wording.double_meaning(names) is none { wording.double_meaning(result) is none }
+  claim if wording.double_meaning(categories) is none { wording.double_meaning(result) is none }
 
   // A reader who looks for a shortened name in the grid finds just one runner who has it.
-  claim every c, category in names.all {
+  claim every c, category in categories.all {
     every i, name in category.entries {
       every j, other in category.entries {
         if i != j and result.all[c].entries[i] != name {
@@ -21,46 +21,46 @@ pub fn shorten(names: Categories) -> Categories uses nothing {
     }
   }
 
-  column = names.all.find_where(category => category.style is :name) else return names
-  full = names.all[column].entries
+  column = categories.all.find_where(category => category.style is :name) else return categories
+  full = categories.all[column].entries
   wanted = List.filled_by(full.size, at => {
     if is_shared(full, at) { copy full[at] } else { copy first_name(full[at]) }
   })
 
-  if if_clear(names, column, wanted) is some(called) { return called }
+  if if_clear(categories, column, wanted) is some(shortened) { return shortened }
 
   // Some first name would be misread, so take them one at a time, and leave those runners whole.
-  var called = names
+  var shortened = categories
   for at, name in wanted {
-    invariant only_shortens_runners(names, called)
-    invariant every i, entry in called.all[column].entries {
+    invariant only_shortens_runners(categories, shortened)
+    invariant every i, entry in shortened.all[column].entries {
       entry == full[i] or entry == wanted[i]
     }
 
-    var entries = copy called.all[column].entries
+    var entries = copy shortened.all[column].entries
     entries[at] = name
-    if if_clear(names, column, entries) is some(shorter) { called = shorter }
+    if if_clear(categories, column, entries) is some(further) { shortened = further }
   }
 
-  called
+  shortened
 }
 
 // Every entry is where it was, and is whole unless it's a runner's own first name.
-spec fn only_shortens_runners(names: Categories, called: Categories) -> Bool {
-  called.all.size == names.all.size and every c, category in names.all {
-    called.all[c].style == category.style
-      and called.all[c].entries.size == category.entries.size
-      and every i, entry in called.all[c].entries {
+spec fn only_shortens_runners(categories: Categories, shortened: Categories) -> Bool {
+  shortened.all.size == categories.all.size and every c, category in categories.all {
+    shortened.all[c].style == category.style
+      and shortened.all[c].entries.size == category.entries.size
+      and every i, entry in shortened.all[c].entries {
         entry == category.entries[i]
-          or (are_runners(names, c) and is_first_name(entry.bytes, category.entries[i].bytes))
+          or (are_runners(categories, c) and is_first_name(entry.bytes, category.entries[i].bytes))
       }
   }
 }
 
-spec fn are_runners(names: Categories, column: Int) -> Bool {
-  0 <= column < names.all.size
-    and names.all[column].style is :name
-    and every earlier in 0..column { names.all[earlier].style is not :name }
+spec fn are_runners(categories: Categories, column: Int) -> Bool {
+  0 <= column < categories.all.size
+    and categories.all[column].style is :name
+    and every earlier in 0..column { categories.all[earlier].style is not :name }
 }
 
 spec fn is_first_name(first: [u8], full: [u8]) -> Bool {
@@ -82,7 +82,7 @@ fn is_shared(full: [Text], at: Size) -> Bool {
 fn first_name_as_read(name: Str) -> Text { first_name(appearance.as_read(name)) }
 
 // Gives the runners these names, if they pass the checks that the editor's own had to.
-fn if_clear(names: Categories, column: Size, entries: [Text]) -> Categories? {
-  called = try names.with_entries(column, entries)
-  if wording.double_meaning(called) is none { called } else { none }
+fn if_clear(categories: Categories, column: Size, entries: [Text]) -> Categories? {
+  shortened = try categories.with_entries(column, entries)
+  if wording.double_meaning(shortened) is none { shortened } else { none }
 }

@@ -4,71 +4,72 @@ import ./parser
 import ./typing
 
 // Each category's entries, as the clues would word them.
-fn called(text: Str) -> Text {
-  names = parser.parse(text) catch _ { panic("these are valid") }
-  expect wording.double_meaning(names) is none
-  shorten(names).all[1..].map(category => category.entries.join(", ")).join("; ")
+fn shortened_in(text: Str) -> Text {
+  categories = parser.parse(text) catch _ { panic("these are valid") }
+  expect wording.double_meaning(categories) is none
+  shorten(categories).all[1..].map(category => category.entries.join(", ")).join("; ")
 }
 
 test "a first name is all that comes before the first space" {
-  expect called("Runners: Anne-Marie Roy, Mary Jo van Dijk, Olu, Dr Patel, Tomás\u{a0}O'Hara")
+  expect shortened_in("Runners: Anne-Marie Roy, Mary Jo van Dijk, Olu, Dr Patel, Tomás\u{a0}O'Hara")
     == "Anne-Marie, Mary, Olu, Dr, Tomás"
 }
 
 test "only the first category of plain names is shortened, wherever it comes" {
-  expect called("""
+  expect shortened_in("""
     Coaches (coached by *): Pat Doyle, Sue Marsh
     Names: Ann Lee, Pat Okafor
     Nicknames (*): Mountain Goat, Steady Eddie
     """)
     == "Pat Doyle, Sue Marsh; Ann, Pat; Mountain Goat, Steady Eddie"
-  expect called("Harriers (*): Ann Lee, Bob Roy\nRunners: Cy Ng, Di Fox")
+  expect shortened_in("Harriers (*): Ann Lee, Bob Roy\nRunners: Cy Ng, Di Fox")
     == "Ann, Bob; Cy Ng, Di Fox"
-  expect called("Harriers: Ann Lee, Bob Roy\nRunners: Cy Ng, Di Fox") == "Ann Lee, Bob Roy; Cy, Di"
+  expect shortened_in("Harriers: Ann Lee, Bob Roy\nRunners: Cy Ng, Di Fox")
+    == "Ann Lee, Bob Roy; Cy, Di"
 }
 
 test "with no plain names, nothing is shortened" {
-  expect called("Runners (called *): Ann Lee, Bob Roy\nHometowns: New York, St Ives")
+  expect shortened_in("Runners (called *): Ann Lee, Bob Roy\nHometowns: New York, St Ives")
     == "Ann Lee, Bob Roy; New York, St Ives"
 }
 
 test "runners who share a first name stay whole, and the others don't" {
   other = each("Ann Roy", "Ann", "ANN Roy", "A\u{ad}nn Roy", "\u{200b} Ann Roy", "Ann Lee Jr")
-  expect called("Runners: Ann Lee, Bob Okafor, {other}") == "Ann Lee, Bob, {other}"
-  expect called("Runners: {other}, Ann Lee, Bob Okafor") == "{other}, Ann Lee, Bob"
-  expect called("Runners: Dr Patel, Zoë Ng, Dr Fox, Zoe\u{308} Roy, Zoe Lee")
+  expect shortened_in("Runners: Ann Lee, Bob Okafor, {other}") == "Ann Lee, Bob, {other}"
+  expect shortened_in("Runners: {other}, Ann Lee, Bob Okafor") == "{other}, Ann Lee, Bob"
+  expect shortened_in("Runners: Dr Patel, Zoë Ng, Dr Fox, Zoe\u{308} Roy, Zoe Lee")
     == "Dr Patel, Zoë Ng, Dr Fox, Zoe\u{308} Roy, Zoe"
 }
 
 test "a runner stays whole just when a reader would take the first name for someone else" {
   (one, other, are_alike) = typing.two_words()
   (lee, roy) = if are_alike { ("{one} Lee", "{other} Roy") } else { (one, other) }
-  expect called("Runners: {one} Lee, {other} Roy, Cy Ng") == "{lee}, {roy}, Cy"
-  expect called("Runners: {one} Lee, Cy Ng\nNicknames (*): {other}, Goat")
+  expect shortened_in("Runners: {one} Lee, {other} Roy, Cy Ng") == "{lee}, {roy}, Cy"
+  expect shortened_in("Runners: {one} Lee, Cy Ng\nNicknames (*): {other}, Goat")
     == "{lee}, Cy; {other}, Goat"
 }
 
 test "a runner stays whole if the first name is blank, a place or another entry" {
   name = each("\u{200b} Lee", "2nd Lt Lee", "2ND Lt Lee", "2nd. Lt Lee", "Eddie Lee", "EDDIE Lee")
-  expect called("Runners: Ann Roy, {name}, Cy Ng\nNicknames (*): Goat, Eddie, Rocket")
+  expect shortened_in("Runners: Ann Roy, {name}, Cy Ng\nNicknames (*): Goat, Eddie, Rocket")
     == "Ann, {name}, Cy; Goat, Eddie, Rocket"
 }
 
 test "a first name may be a surname, or an entry that has a phrase" {
-  expect called("Runners: Ann Lee, Lee Roy, Paris Ng\nHometowns: Bath, Paris, Lee")
+  expect shortened_in("Runners: Ann Lee, Lee Roy, Paris Ng\nHometowns: Bath, Paris, Lee")
     == "Ann, Lee, Paris; Bath, Paris, Lee"
 }
 
 test "a runner stays whole if the first name would give a sentence two meanings" {
-  expect called("Runners: Al Lee, Bo Roy, Cy Ng\nNicknames (*): Al or Bo, Goat, Rocket")
+  expect shortened_in("Runners: Al Lee, Bo Roy, Cy Ng\nNicknames (*): Al or Bo, Goat, Rocket")
     == "Al, Bo Roy, Cy; Al or Bo, Goat, Rocket"
-  expect called("Runners: Al Lee, Cy Ng\nPairs (*): Al and Bo, Bo and Cy")
+  expect shortened_in("Runners: Al Lee, Cy Ng\nPairs (*): Al and Bo, Bo and Cy")
     == "Al, Cy Ng; Al and Bo, Bo and Cy"
-  expect called("Runners: Ian Lee, ıan Roy") == "Ian, ıan Roy"
+  expect shortened_in("Runners: Ian Lee, ıan Roy") == "Ian, ıan Roy"
 }
 
 test "everyone is shortened if that's clear, even if it wouldn't be halfway through" {
-  expect called("Runners: Al Lee, Bo Roy\nNicknames (*): Al or Bo Roy, Goat")
+  expect shortened_in("Runners: Al Lee, Bo Roy\nNicknames (*): Al or Bo Roy, Goat")
     == "Al, Bo; Al or Bo Roy, Goat"
 }
 
@@ -76,10 +77,10 @@ test "any runners are called by first or full names that the editor could have l
   pool: List<Text> = ["Al", "Al Lee", "al Roy", "Bo Lee", "Cy Ng", "1st Lt Fox", "Di or Bo"]
   full = [each(pool), each(pool), each(pool)].map(name => copy name)
   nicknames = "Nicknames (*): Cy, Al or Bo, Goat"
-  names = parser.parse("Runners: {full.join(", ")}\n{nicknames}") catch _ { return }
-  if wording.double_meaning(names) is not none { return }
+  categories = parser.parse("Runners: {full.join(", ")}\n{nicknames}") catch _ { return }
+  if wording.double_meaning(categories) is not none { return }
 
-  short = shorten(names)
+  short = shorten(categories)
   entries = short.all[1].entries
   expect parser.parse("Runners: {entries.join(", ")}\n{nicknames}").all == short.all
   expect wording.double_meaning(short) is none

@@ -96,14 +96,14 @@ fn run(options: Options) {
   }
 
   // Its categories have been searched for a sentence with two meanings.
-  claim before edition.make(names: chosen) { wording.double_meaning(chosen) is none }
-  claim before edition.make(called: chosen) { wording.double_meaning(chosen) is none }
+  claim before edition.make(categories: chosen) { wording.double_meaning(chosen) is none }
+  claim before edition.make(worded: chosen) { wording.double_meaning(chosen) is none }
 
   // --first-names only reaches the clues and steps. All else has the categories as they were read.
-  claim before edition.make(names: full, called: worded) {
+  claim before edition.make(categories: full, worded: for_clues) {
     last parser.parse returned read_in
       and full == read_in
-      and worded == if options.first_names { first_names.shorten(full) } else { full }
+      and for_clues == if options.first_names { first_names.shorten(full) } else { full }
   }
 
   // Both pages and the printed text come from it, and the key only goes to the key's file.
@@ -120,8 +120,8 @@ fn run(options: Options) {
   }
 
   text = io.read_text(options.file.path()) catch e { fail Failure.bad_files("{e}") }
-  names = parser.parse(text) catch problem { fail Failure.bad_categories(problem.text()) }
-  if wording.double_meaning(names) is some(sentence) {
+  categories = parser.parse(text) catch problem { fail Failure.bad_categories(problem.text()) }
+  if wording.double_meaning(categories) is some(sentence) {
     advice = "so reword an entry or a phrase"
     fail Failure.bad_categories("\"{sentence}\" would have two meanings, {advice}")
   }
@@ -129,9 +129,9 @@ fn run(options: Options) {
   saving.check_files_differ(options.file, options.page, options.key)
 
   wish = options.wish()
-  called = if options.first_names { first_names.shorten(names) } else { copy names }
+  worded = if options.first_names { first_names.shorten(categories) } else { copy categories }
   start = options.seed else fresh_start(wish)
-  made = edition.make(options.title, names, called, start, wish) catch e {
+  made = edition.make(options.title, categories, worded, start, wish) catch e {
     fail Failure.no_match(e.message())
   }
 

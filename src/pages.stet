@@ -24,10 +24,11 @@ pub fn puzzle(handout: Handout) -> Text uses nothing {
     number == draw_numbered.calls.size + 1 and handout.clues.get(number - 1) == text
   }
 
-  names = handout.names
+  categories = handout.categories
   subtitle =
     "Puzzle {handout.seed}, {handout.level.name}. Use the clues to work out who finished where."
-  var page = Sheet.new(handout.title, subtitle, max(staircase.width(names), table_width(names)))
+  var page =
+    Sheet.new(handout.title, subtitle, max(staircase.width(categories), table_width(categories)))
 
   page.heading("CLUES")
   clues_width = page.width - notes_width - gap
@@ -37,11 +38,15 @@ pub fn puzzle(handout: Handout) -> Text uses nothing {
   }
 
   page.y = max(page.y, notes_end) + gap
-  staircase.draw(edit page, names)
+  staircase.draw(edit page, categories)
   page.y += gap
 
-  places = names.all[places_category].entries
-  draw_table(edit page, names, places.map(place => [place] + List.filled(names.all.size - 1, "")))
+  places = categories.all[places_category].entries
+  draw_table(
+    edit page,
+    categories,
+    places.map(place => [place] + List.filled(categories.all.size - 1, "")),
+  )
   page.svg()
 }
 
@@ -54,10 +59,10 @@ pub fn key(made: Edition) -> Text uses nothing {
     number == draw_numbered.calls.size + 1 and made.steps.get(number - 1) == text
   }
 
-  names = made.handout.names
+  categories = made.handout.categories
   subtitle = "The key to puzzle {made.handout.seed}, {made.handout.level.name}."
-  var page = Sheet.new(made.handout.title, subtitle, table_width(names))
-  draw_table(edit page, names, made.result_rows())
+  var page = Sheet.new(made.handout.title, subtitle, table_width(categories))
+  draw_table(edit page, categories, made.result_rows())
   page.y += gap
 
   page.heading("HOW TO WORK IT OUT")
@@ -134,23 +139,27 @@ fn draw_numbered(
 }
 
 // The least width of each column of the finishing table. It doesn't depend on the answer.
-fn column_widths(names: Categories) -> List<Int> {
+fn column_widths(categories: Categories) -> List<Int> {
   bold = Font { ..cell_font, is_bold: true }
-  names.all.map(category => bold.widest(category.entries + [category.heading]) + 2 * cell_padding)
+  categories.all.map(
+    category => bold.widest(category.entries + [category.heading]) + 2 * cell_padding
+  )
 }
 
-fn table_width(names: Categories) -> Int { column_widths(names).sum() }
+fn table_width(categories: Categories) -> Int { column_widths(categories).sum() }
 
 // Draws the finishing table across the page, with a row for each place.
-fn draw_table(edit page: Sheet, names: Categories, rows: [List<Text>]) {
-  spare = (page.width - table_width(names)) / (names.all.size - 1)
+fn draw_table(edit page: Sheet, categories: Categories, rows: [List<Text>]) {
+  spare = (page.width - table_width(categories)) / (categories.all.size - 1)
   var parts: List<Html> = [filled(margin, page.y, page.width, row_height, ink)], x = margin
-  for column, least in column_widths(names) {
+  for column, least in column_widths(categories) {
     is_place = column == places_category
-    is_last = column == names.all.size - 1
+    is_last = column == categories.all.size - 1
     width = if is_last { margin + page.width - x } else if is_place { least } else { least + spare }
     heading_font = Font { ..cell_font, color: "white", is_bold: true }
-    parts.push(heading_font.line(x + cell_padding, page.y + 17, names.all[column].heading, width))
+    parts.push(
+      heading_font.line(x + cell_padding, page.y + 17, categories.all[column].heading, width)
+    )
     for at, row in rows {
       y = page.y + (at + 1) * row_height
       if is_place { parts.push(filled(x, y, width, row_height, tint)) }

@@ -3,8 +3,8 @@ import ./first_names
 import ./parser
 
 fn made_from(text: Str, seed: u64) -> Edition {
-  names = parser.parse(text) catch _ { panic("these are valid") }
-  edition.make("Race", names, names, seed)
+  categories = parser.parse(text) catch _ { panic("these are valid") }
+  edition.make("Race", categories, categories, seed)
 }
 
 const trio_with_towns =
@@ -55,8 +55,8 @@ test "first names are in the clues and steps, and full names in the grid and the
 ) {
   full: List<Text> = ["Ann Lee", "Bob Okafor", "Cara Singh"]
   text = trio_with_towns.replace("Ann, Bob, Cara", full.join(", "))
-  names = parser.parse(text)
-  made = edition.make("Race", names, first_names.shorten(names), seed)
+  categories = parser.parse(text)
+  made = edition.make("Race", categories, first_names.shorten(categories), seed)
   (short, long) = (made_from(trio_with_towns, seed), made_from(text, seed))
 
   expect words_of(puzzle(made.handout), "clue") == words_of(puzzle(short.handout), "clue")

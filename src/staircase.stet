@@ -11,18 +11,18 @@ const heading_font = Font { size: 11.0, color: "white", is_bold: true, anchor: :
 const smallest_heading_font = Font { ..heading_font, size: 8.0 }
 
 // The categories along the top and down the side. Row r has blocks in all but the last r columns.
-fn columns(names: Categories) -> [Category] { names.all[1..] }
+fn columns(categories: Categories) -> [Category] { categories.all[1..] }
 
-fn rows(names: Categories) -> List<Category> {
-  [names.all[places_category]] + names.all[2..].reversed()
+fn rows(categories: Categories) -> List<Category> {
+  [categories.all[places_category]] + categories.all[2..].reversed()
 }
 
 // Boxes shrink to keep the grid on the page, but stay large enough for a pencil, and for a block's
 // heading to be read.
-fn box_size(names: Categories) -> Int {
-  runners = names.shape().runners
-  heading_room = smallest_heading_font.widest(names.all.map(each => each.heading)) + padding
-  max((400 / (columns(names).size * runners)).clamp(22, 44), heading_room.ceil_div(runners))
+fn box_size(categories: Categories) -> Int {
+  runners = categories.shape().runners
+  heading_room = smallest_heading_font.widest(categories.all.map(each => each.heading)) + padding
+  max((400 / (columns(categories).size * runners)).clamp(22, 44), heading_room.ceil_div(runners))
 }
 
 // The room that headings and entries take, beside or above the boxes.
@@ -30,15 +30,16 @@ fn label_room(labeled: [Category]) -> Int {
   band + entry_font.widest(labeled.flat_map(category => category.entries)) + 2 * padding
 }
 
-pub fn width(names: Categories) -> Int {
-  label_room(rows(names)) + columns(names).size * names.shape().runners * box_size(names)
+pub fn width(categories: Categories) -> Int {
+  label_room(rows(categories))
+    + columns(categories).size * categories.shape().runners * box_size(categories)
 }
 
-pub fn draw(edit page: Sheet, names: Categories) {
-  (across, down) = (columns(names), rows(names))
-  (box, runners) = (box_size(names), names.shape().runners)
+pub fn draw(edit page: Sheet, categories: Categories) {
+  (across, down) = (columns(categories), rows(categories))
+  (box, runners) = (box_size(categories), categories.shape().runners)
   block = box * runners
-  start = margin + (page.width - width(names)) / 2
+  start = margin + (page.width - width(categories)) / 2
   (left, top) = (start + label_room(down), page.y + label_room(across))
 
   var parts = List<Html>()

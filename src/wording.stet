@@ -17,16 +17,18 @@ pub const conventions: List<Text> = [
 pub const key_convention =
   "A tick also crosses out the rest of its row and column in that block of the grid."
 
-pub fn clue(names: Categories, told: Clue) -> Text { ended(capitalized(clue_clause(names, told))) }
+pub fn clue(categories: Categories, told: Clue) -> Text {
+  ended(capitalized(clue_clause(categories, told)))
+}
 
 // A sentence that a reader could take in two ways, as "Ann was in red or blue" if those are three
 // shirts. There's none for most categories, even if their entries hold "and" or "or".
-pub fn double_meaning(names: Categories) -> Text? {
+pub fn double_meaning(categories: Categories) -> Text? {
   // If there's none, any two sentences differ in a way that a reader can rely on.
-  claim if result is none { read_differently(possible_clauses(names)) }
+  claim if result is none { read_differently(possible_clauses(categories)) }
 
   var seen = Set<Text>()
-  clauses = possible_clauses(names)
+  clauses = possible_clauses(categories)
   for at, clause in clauses {
     // The sentences so far differ, and `seen` has them all, so one that it lacks differs too.
     invariant read_differently(clauses[..at])
@@ -48,21 +50,21 @@ spec fn read_differently(clauses: [Text]) -> Bool {
 }
 
 // One clause for each thing that a reader might expect to be told.
-fn possible_clauses(names: Categories) -> List<Text> {
-  shape = names.shape()
+fn possible_clauses(categories: Categories) -> List<Text> {
+  shape = categories.shape()
   (entries, places) = (shape.entries(), shape.items_in(places_category))
   (subjects, items) = (entries + places, places + entries)
   var clauses = List<Text>()
   for was in [true, false] {
     for subject in subjects {
-      for other in items { clauses.push(says_of(names, subject, [other], was)) }
+      for other in items { clauses.push(says_of(categories, subject, [other], was)) }
     }
 
     // A list reads the same after any runner, and a longer one only adds commas, which no entry
     // has.
     for first in items {
       for second in shape.items_in(first.category) {
-        clauses.push(says_of(names, entries[0], [first, second], was))
+        clauses.push(says_of(categories, entries[0], [first, second], was))
       }
     }
   }
@@ -70,7 +72,7 @@ fn possible_clauses(names: Categories) -> List<Text> {
   for relation in Relation.all.filter(each => each is not :same | :different) {
     for first in entries {
       for second in entries {
-        clauses.push(clue_clause(names, Clue { first, relation, second }))
+        clauses.push(clue_clause(categories, Clue { first, relation, second }))
       }
     }
   }
@@ -79,20 +81,21 @@ fn possible_clauses(names: Categories) -> List<Text> {
 }
 
 // A step's reasons, each with where it comes from, and then what follows from them.
-pub fn step(names: Categories, clues: [Clue], made: Step) -> Text {
-  proved require made.is_sayable(names.shape())
+pub fn step(categories: Categories, clues: [Clue], made: Step) -> Text {
+  proved require made.is_sayable(categories.shape())
   claim if quotes_clue(clues, made) {
     made.grounds.is_empty()
       and made.clue is some(at)
-      and result == "Clue {at + 1} says that {ended(conclusion(names, made))}"
+      and result == "Clue {at + 1} says that {ended(conclusion(categories, made))}"
   } else {
-    result == (reasons(names, clues, made) + ["So {ended(conclusion(names, made))}"]).join(" ")
+    result
+      == (reasons(categories, clues, made) + ["So {ended(conclusion(categories, made))}"]).join(" ")
   }
 
-  found = ended(conclusion(names, made))
+  found = ended(conclusion(categories, made))
   if quotes_clue(clues, made) and made.clue is some(at) { return "Clue {at + 1} says that {found}" }
 
-  (reasons(names, clues, made) + ["So {found}"]).join(" ")
+  (reasons(categories, clues, made) + ["So {found}"]).join(" ")
 }
 
 // True if the step only marks what a clue says about a pair.
@@ -101,26 +104,26 @@ fn quotes_clue(clues: [Clue], made: Step) -> Bool {
 }
 
 // A sentence for the step's clue, if it has one, and for each of its grounds.
-fn reasons(names: Categories, clues: [Clue], made: Step) -> List<Text> {
-  proved require made.is_sayable(names.shape())
+fn reasons(categories: Categories, clues: [Clue], made: Step) -> List<Text> {
+  proved require made.is_sayable(categories.shape())
 
   // Each ends with the numbers of just what the check found that it rests on.
   spec first = if made.clue is none { 0 } else { 1 }
   claim result.size == first + made.grounds.size
   claim if made.clue is some(at) {
-    result[0] == "{capitalized(clue_clause(names, clues[at]))} (clue {at + 1})."
+    result[0] == "{capitalized(clue_clause(categories, clues[at]))} (clue {at + 1})."
   }
 
   claim every at, ground in made.grounds {
-    result[first + at] == "{capitalized(premise(names, ground))} ({citation(ground.steps)})."
+    result[first + at] == "{capitalized(premise(categories, ground))} ({citation(ground.steps)})."
   }
 
   var sentences = made.grounds.map(ground => {
-    "{capitalized(premise(names, ground))} ({citation(ground.steps)})."
+    "{capitalized(premise(categories, ground))} ({citation(ground.steps)})."
   })
 
   if made.clue is some(at) {
-    sentences.insert(0, "{capitalized(clue_clause(names, clues[at]))} (clue {at + 1}).")
+    sentences.insert(0, "{capitalized(clue_clause(categories, clues[at]))} (clue {at + 1}).")
   }
 
   sentences
@@ -141,12 +144,12 @@ spec fn listed(positions: [Size]) -> [u8] {
   earlier.join(", ".bytes) + " and ".bytes + signed_decimal(last + 1)
 }
 
-fn clue_clause(names: Categories, told: Clue) -> Text {
-  first = runner(names, told.first)
-  second = runner(names, told.second)
+fn clue_clause(categories: Categories, told: Clue) -> Text {
+  first = runner(categories, told.first)
+  second = runner(categories, told.second)
   match told.relation {
-    :same => says(names, told.first, [told.second], true)
-    :different => says(names, told.first, [told.second], false)
+    :same => says(categories, told.first, [told.second], true)
+    :different => says(categories, told.first, [told.second], false)
     :somewhere_ahead => "{first} finished somewhere ahead of {second}"
     :immediately_ahead => "{first} finished immediately ahead of {second}"
     :next_to => "{first} and {second} finished next to each other"
@@ -154,39 +157,39 @@ fn clue_clause(names: Categories, told: Clue) -> Text {
 }
 
 // The claims on these two tie a step's words to statements that mean what was checked.
-fn premise(names: Categories, ground: Ground) -> Text {
-  proved require ground.finding.is_sayable(names.shape())
-  claim result == stated(names, statement.shortest(names.shape(), ground.finding))
+fn premise(categories: Categories, ground: Ground) -> Text {
+  proved require ground.finding.is_sayable(categories.shape())
+  claim result == stated(categories, statement.shortest(categories.shape(), ground.finding))
 
-  stated(names, statement.shortest(names.shape(), ground.finding))
+  stated(categories, statement.shortest(categories.shape(), ground.finding))
 }
 
-fn conclusion(names: Categories, made: Step) -> Text {
-  proved require made.finding.is_sayable(names.shape())
-  claim result == stated(names, statement.plain(names.shape(), made.finding))
+fn conclusion(categories: Categories, made: Step) -> Text {
+  proved require made.finding.is_sayable(categories.shape())
+  claim result == stated(categories, statement.plain(categories.shape(), made.finding))
 
-  stated(names, statement.plain(names.shape(), made.finding))
+  stated(categories, statement.plain(categories.shape(), made.finding))
 }
 
-fn stated(names: Categories, said: Statement) -> Text {
-  says(names, said.subject, said.choices, said.was)
+fn stated(categories: Categories, said: Statement) -> Text {
+  says(categories, said.subject, said.choices, said.was)
 }
 
 // Says that the subject was one of `others`, or none of them. They're all in one category.
-fn says(names: Categories, subject: Item, others: [Item], was: Bool) -> Text {
-  if others is [other] and reads_better_first(names, other, than: subject) {
-    says_of(names, other, [subject], was)
+fn says(categories: Categories, subject: Item, others: [Item], was: Bool) -> Text {
+  if others is [other] and reads_better_first(categories, other, than: subject) {
+    says_of(categories, other, [subject], was)
   } else {
-    says_of(names, subject, others, was)
+    says_of(categories, subject, others, was)
   }
 }
 
 // The same, but always with the subject first.
-fn says_of(names: Categories, subject: Item, others: [Item], was: Bool) -> Text {
-  who = runner(names, subject)
-  choices = series(others.map(item => copy names.entry(item)), "or")
+fn says_of(categories: Categories, subject: Item, others: [Item], was: Bool) -> Text {
+  who = runner(categories, subject)
+  choices = series(others.map(item => copy categories.entry(item)), "or")
   verb = if was { "was" } else { "wasn't" }
-  style = names.all[others[0].category].style
+  style = categories.all[others[0].category].style
   match style {
     :place => if was { "{who} finished {choices}" } else { "{who} didn't finish {choices}" }
     :phrase(before, after) if can_follow_was(before) => "{who} {verb} {before}{choices}{after}"
@@ -195,12 +198,12 @@ fn says_of(names: Categories, subject: Item, others: [Item], was: Bool) -> Text 
 }
 
 // A name goes first and a place last: "Ann finished 2nd", and not "whoever finished 2nd was Ann".
-fn reads_better_first(names: Categories, item: Item, than: Item) -> Bool {
-  rank(names, item) < rank(names, than)
+fn reads_better_first(categories: Categories, item: Item, than: Item) -> Bool {
+  rank(categories, item) < rank(categories, than)
 }
 
-fn rank(names: Categories, item: Item) -> Int {
-  match names.all[item.category].style {
+fn rank(categories: Categories, item: Item) -> Int {
+  match categories.all[item.category].style {
     :name => 0
     :phrase(_, _) => 1
     :place => 2
@@ -214,8 +217,8 @@ fn can_follow_was(phrase: Str) -> Bool {
   word is "in" | "from" | "on" | "at" | "aged" or word.ends_with("ing")
 }
 
-fn runner(names: Categories, item: Item) -> Text {
-  names.all[item.category].style.runner(names.entry(item))
+fn runner(categories: Categories, item: Item) -> Text {
+  categories.all[item.category].style.runner(categories.entry(item))
 }
 
 fn series(words: [Text], conjunction: Str) -> Text {

@@ -8,7 +8,7 @@ import ./typing
 
 const cat = Item { category: 3, index: 0 }
 
-fn names() -> Categories {
+fn categories() -> Categories {
   parser.parse("""
     Runners: Ann, Bob, Cara, Dev, Eli
     Shirts: red, blue, green, gold, white
@@ -19,7 +19,7 @@ fn names() -> Categories {
 }
 
 fn worded(first: Item, relation: Relation, second: Item) -> Text {
-  clue(names(), Clue { first, relation, second })
+  clue(categories(), Clue { first, relation, second })
 }
 
 test "each kind of clue has its own words" {
@@ -35,14 +35,14 @@ test "each kind of clue has its own words" {
 }
 
 test "two clues that read the same mean the same" {
-  shape = names().shape()
+  shape = categories().shape()
   items = shape.items_in(0)[..2] + [ann, bob, red, blue, cat]
   var meanings = Map<Text, Clue>()
   for first in items {
     for second in items {
       for relation in Relation.all {
         told = Clue { first, relation, second }
-        seen = meanings.get_or_insert(clue(names(), told), told)
+        seen = meanings.get_or_insert(clue(categories(), told), told)
         is_mirror = seen == Clue { first: second, relation, second: first }
         expect seen == told or (is_mirror and relation is :same | :different)
       }
@@ -52,24 +52,26 @@ test "two clues that read the same mean the same" {
 
 test "a step gives its clue, its grounds and its finding" {
   clues = [model.clue(red, :different, ann), model.clue(red, :somewhere_ahead, bob)]
-  expect step(names(), clues, Step { clue: 0, grounds: [], finding: cross(red, [ann]) })
+  expect step(categories(), clues, Step { clue: 0, grounds: [], finding: cross(red, [ann]) })
     == "Clue 1 says that Ann wasn't in red."
 
   late = [place_item(4), place_item(2), place_item(3)]
   grounds = [Ground { finding: cross(bob, late), steps: [0, 3, 4] }]
   finding = cross(red, [place_item(1), place_item(2)])
-  expect step(names(), clues, Step { clue: 1, grounds, finding })
+  expect step(categories(), clues, Step { clue: 1, grounds, finding })
     == "The runner in red finished somewhere ahead of Bob (clue 2). "
       + "Bob finished 1st or 2nd (steps 1, 4 and 5). So the runner in red didn't finish 2nd or 3rd."
 
-  expect stated(names(), statement.plain(names().shape(), cross(place_item(0), [cara, ann])))
-    == "whoever finished 1st wasn't Ann or Cara"
+  expect stated(
+    categories(),
+    statement.plain(categories().shape(), cross(place_item(0), [cara, ann])),
+  ) == "whoever finished 1st wasn't Ann or Cara"
 }
 
 test "a step that needs more than its clue doesn't say that the clue says it" {
   clues = [model.clue(ann, :same, red)]
   grounds = [Ground { finding: cross(red, [place_item(0)]), steps: [9] }]
-  expect step(names(), clues, Step { clue: 0, grounds, finding: cross(ann, [place_item(0)]) })
+  expect step(categories(), clues, Step { clue: 0, grounds, finding: cross(ann, [place_item(0)]) })
     == "Ann was in red (clue 1). The runner in red didn't finish 1st (step 10). "
       + "So Ann didn't finish 1st."
 }
