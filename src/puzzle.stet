@@ -63,10 +63,11 @@ pub fn make(shape: Shape, seed: u64) -> Puzzle uses nothing {
   check(shape, draft, level, steps) catch flaw { panic("the maker's puzzle has a flaw: {flaw}") }
 }
 
-// A number keeps the key that it had before there were levels, unless that goes beyond its level.
+// A number keeps the key that it had before there were levels, when the solver always had all five
+// moves, unless that key goes beyond its level.
 fn key_for(shape: Shape, clues: [Clue], level: Level) -> List<Step> {
-  usual = key.explain(shape, clues, solver.solve(shape, clues).deductions)
-  if keeps_to_level(Reader { level, shape, clues }, usual) { return usual }
+  by_all_moves = key.explain(shape, clues, solver.solve(shape, clues).deductions)
+  if keeps_to_level(Reader { level, shape, clues }, by_all_moves) { return by_all_moves }
   key.explain(shape, clues, solver.solve(shape, clues, level).deductions)
 }
 
@@ -143,7 +144,10 @@ fn gets_stuck(reader: Reader) -> Bool {
   reader.is_stuck_at(deductions.map(each => key.finding_of(each.mark)))
 }
 
-// True if the step cites no other step, or finds something about places.
+// True if the step cites no other step, or finds something about places. Every step of an easy key
+// has to. Moves 1 to 3 only get a place from a clue and from other places, so a pair of entries
+// that's worked out from earlier steps is of no use to a reader who lacks moves 4 and 5.
+// `can_follow` alone would let such a step in, as when it ticks the last box for Ann's shirt.
 fn is_about_clue_or_places(step: Step) -> Bool {
   step.grounds.is_empty()
     or step.finding.subject.is_place()

@@ -98,12 +98,12 @@ test "the club's puzzle 6 gets a new key, but an easy key that kept to its level
 
 test "a key only changes if it's easy, and found a pair of entries from other steps" (seed: u64) {
   made = make(Shape { runners: each(2, 3, 5), categories: each(3, 4) }, seed)
-  unrestricted = key.with_all_moves(made.shape, made.clues)
-  strays = unrestricted.any(step => {
+  by_all_moves = key.with_all_moves(made.shape, made.clues)
+  strays = by_all_moves.any(step => {
     step.grounds.size > 0
       and step.finding.subject.category > 0
       and step.finding.others[0].category > 0
   })
 
-  expect (made.steps != unrestricted) == (made.level == :easy and strays)
+  expect (made.steps != by_all_moves) == (made.level == :easy and strays)
 }

@@ -3,12 +3,14 @@ import ./grid { Contradiction, Grid, Mark }
 import ./moves { Level }
 import ./race { Clue, Item, Shape, Table, place_item, places_category }
 
+// Which of a reader's five moves made a mark. moves.stet defines them, and checks them apart from
+// this code.
 pub type Reason =
-  | stated(clue: Size)              // The clue says whether its two items are one runner.
-  | placed(clue: Size)              // The clue's other item limits the subject's place.
-  | only_one_left                   // The rest of the subject's row is crossed out.
-  | carried(via: Item)              // The subject has a tick with `via`, and so shares its marks.
-  | nothing_shared(category: Size)  // No item of the category is open to both.
+  | stated(clue: Size)              // Move 1: the clue says whether its two items are one runner.
+  | only_one_left                   // Move 2: the rest of the subject's row is crossed out.
+  | placed(clue: Size)              // Move 3: the clue's other item limits the subject's place.
+  | carried(via: Item)              // Move 4: the subject shares the marks of `via`, its tick.
+  | nothing_shared(category: Size)  // Move 5: no item of the category is open to both.
 
 pub data Deduction { mark: Mark, reason: Reason }
 
@@ -34,7 +36,8 @@ pub fn level_of(shape: Shape, clues: [Clue]) -> Level {
   if solve(shape, clues, :medium).is_finished() { :medium } else { :hard }
 }
 
-// Marks boxes until no rule applies. It only turns to a harder rule when the easier ones are stuck.
+// Makes moves 1 to 5, in that order, until none applies. It only turns to a harder move when the
+// easier ones are stuck. Every level has the first three.
 pub fn Solver.run(edit self, clues: [Clue]) {
   @mark_stated(clues)
   loop {
@@ -70,6 +73,7 @@ fn Solver.deduce(edit self, subject: Item, other: Item, is_tick: Bool, reason: R
   if @grid.add(mark) { @deductions.push(Deduction { mark, reason }) }
 }
 
+// Move 1: marks what each clue says about its own pair.
 fn Solver.mark_stated(edit self, clues: [Clue]) {
   for number, clue in clues {
     is_tick = clue.relation == :same
@@ -81,6 +85,7 @@ fn Solver.mark_stated(edit self, clues: [Clue]) {
   }
 }
 
+// Move 2: ticks each box that's the last in its row. `Grid.add` makes the crosses beside a tick.
 fn Solver.tick_last_boxes(edit self) {
   shape = @grid.shape
   for own in 0..shape.categories {
@@ -99,6 +104,7 @@ fn Solver.tick_last_box(edit self, subject: Item, category: Size) {
   }
 }
 
+// Move 3: uses each clue, and the places left for one of its runners, to limit the other's.
 fn Solver.mark_places(edit self, clues: [Clue]) {
   for number, clue in clues {
     // Above the easy level, carrying a clue's mark finds all that these would.
@@ -150,6 +156,7 @@ fn Solver.mark_places_of(edit self, subject: Item, clue: Clue, number: Size) {
   }
 }
 
+// Move 4: where two items are ticked together, copies the marks of one to the other.
 fn Solver.carry_marks(edit self) {
   shape = @grid.shape
   for subject in shape.items_in(places_category) + shape.entries() {
@@ -175,6 +182,7 @@ fn Solver.carry_row(edit self, subject: Item, via: Item, category: Size) {
   }
 }
 
+// Move 5: crosses out each pair for which nothing in some third category is open to both.
 fn Solver.cross_unshared(edit self) {
   shape = @grid.shape
   for subject in shape.entries() {
