@@ -20,7 +20,7 @@ pub type Anchor = start | middle | end
 pub data Font { size: F64, color: Text = ink, is_bold: Bool = false, anchor: Anchor = :start }
 
 // A generous guess at Helvetica's widths, since the viewer chooses the real font.
-fn ems(c: Char) -> F64 {
+fn char_ems(c: Char) -> F64 {
   match c {
     ' ' | 'i' | 'j' | 'l' | 'f' | 't' | 'I' | '.' | ',' | '\'' => 0.29
     'r' | '(' | ')' | '-' | '“' | '”' => 0.34
@@ -29,6 +29,12 @@ fn ems(c: Char) -> F64 {
     '!'..='~' => 0.57
     else => 0.75 * F64(unicode.char_width(c))
   }
+}
+
+fn ems(text: Str) -> F64 {
+  var total = 0.0
+  for c in text.chars { total += char_ems(c) }
+  total
 }
 
 // The first and last code point of each run of characters that can be emoji.
@@ -47,18 +53,18 @@ fn is_emoji(grapheme: Str) -> Bool {
   is_drawn_as_emoji and emoji_ranges.chunks(2).any(range => range[0] <= Int(first) <= range[1])
 }
 
+const runner_emoji = "🏃"
+
+// Widths by character make an emoji such as ❤ too narrow, so the runner is measured in its place.
+// A joined emoji that's wider keeps the room for all its parts, in case the font draws them apart.
 fn Font.measure(self, text: Str) -> F64 {
-  var total = 0.0
+  var widened = ""
   for grapheme in unicode.graphemes(text) {
-    // A joined emoji keeps the room for all its parts, in case the font draws them apart.
-    if is_emoji(grapheme) and grapheme.char_list().sum(c => ems(c)) < ems('🏃') {
-      total += ems('🏃')
-    } else {
-      for c in grapheme.chars { total += ems(c) }
-    }
+    is_too_narrow = is_emoji(grapheme) and ems(grapheme) < ems(runner_emoji)
+    widened.add(if is_too_narrow { runner_emoji } else { grapheme })
   }
 
-  total * @size * if @is_bold { 1.1 } else { 1.0 }
+  ems(widened) * @size * if @is_bold { 1.1 } else { 1.0 }
 }
 
 pub fn Font.widest(self, texts: [Text]) -> Int {
@@ -70,14 +76,14 @@ pub fn Font.wrap(self, text: Str, width: Int) -> List<Text> {
   wrapping.at_spaces(text, F64(width), word => @measure(word))
 }
 
-// The size at which the text fits in `room`, to the one decimal place that's drawn.
-fn Font.fitted_size(self, text: Str, room: Int) -> Text {
-  (@size * min(1.0, F64(room) / @measure(text))).to_fixed(1)
+// The font's own size, or a smaller one at which the text fits in `room`.
+fn Font.fitted_size(self, text: Str, room: Int) -> F64 {
+  @size * min(1.0, F64(room) / @measure(text))
 }
 
 // One line of text, with its baseline at y. It shrinks if it would be wider than `room`.
 pub fn Font.line(self, x: Int, y: Int, text: Str, room: Int) -> Html {
-  size = @fitted_size(text, room)
+  size = @fitted_size(text, room).to_fixed(1)
   weight = if @is_bold { "bold" } else { "normal" }
   """
     <text x="{x}" y="{y}" font-size="{size}" font-weight="{weight}" fill="{@color}" text-anchor="{@anchor.name}">{text}</text>
@@ -105,44 +111,69 @@ pub type Sheet { title: Text, pub readonly width: Int, pub y: Int, parts: List<H
 const title_font = Font { size: 32.0, is_bold: true }
 const smallest_title_font = Font { ..title_font, size: 18.0 }
 const title_line_height = 23
+const subtitle_font = Font { size: 14.0, color: gray }
+
+// Sizes are drawn to one decimal place, so one that's less than this far below 18 is drawn as 18.
+const size_rounding = 0.05
 
 // A title shrinks to fit one line, but only so far. Then it wraps.
 fn title_lines(title: Str, room: Int) -> (Font, List<Text>) {
-  size = title_font.fitted_size(title, room).to_float() else panic("a size is a number")
-  if size >= smallest_title_font.size { return (title_font, [title]) }
+  size = title_font.fitted_size(title, room)
+  if size > smallest_title_font.size - size_rounding { return (title_font, [title]) }
   (smallest_title_font, smallest_title_font.wrap(title, room))
 }
 
+// The header is laid out around the flag, which is in the top left corner. The title is beside its
+// upper half, and the subtitle is just above its bottom edge.
+const flag_squares = 6  // along each side
+const square_size = 9
+const flag_size = flag_squares * square_size
+const title_indent = flag_size + 16
+const title_baseline = flag_size / 2
+const subtitle_baseline = flag_size - 2
+const header_height = flag_size + 22
+
 // Starts a sheet with a checkered flag and a title. It has at least `width` between its margins.
 pub fn Sheet.new(title: Str, subtitle: Str, width: Int) -> Sheet {
-  var sheet = Sheet { title, width: max(width, a4_width - 2 * margin), y: margin + 76 }
-  for row in 0..6 {
-    for column in 0..6 {
-      if (row + column) % 2 == 0 {
-        sheet.add(filled(margin + column * 9, margin + row * 9, 9, 9, ink))
-      }
+  var sheet = Sheet { title, width: max(width, a4_width - 2 * margin), y: margin }
+  sheet.draw_flag()
+
+  (x, room) = (margin + title_indent, sheet.width - title_indent)
+  (font, lines) = title_lines(title, room)
+  for at, line in lines {
+    // Each further line moves the rest of the page down.
+    if at > 0 { sheet.y += title_line_height }
+    sheet.add(font.line(x, sheet.y + title_baseline, line, room))
+  }
+
+  sheet.add(subtitle_font.line(x, sheet.y + subtitle_baseline, subtitle, room))
+  sheet.y += header_height
+  sheet
+}
+
+fn Sheet.draw_flag(edit self) {
+  for row in 0..flag_squares {
+    for column in 0..flag_squares {
+      (x, y) = (margin + column * square_size, margin + row * square_size)
+      if (row + column) % 2 == 0 { @add(filled(x, y, square_size, square_size, ink)) }
     }
   }
 
-  sheet.add(outline(margin, margin, 54, 54, ink, 1.0))
-  (x, room) = (margin + 70, sheet.width - 70)
-  (font, lines) = title_lines(title, room)
-  for at, line in lines {
-    sheet.add(font.line(x, margin + 27 + at * title_line_height, line, room))
-  }
-
-  drop = (lines.size - 1) * title_line_height
-  sheet.add(Font { size: 14.0, color: gray }.line(x, margin + 52 + drop, subtitle, room))
-  sheet.y += drop
-  sheet
+  @add(outline(margin, margin, flag_size, flag_size, ink, 1.0))
 }
 
 pub fn Sheet.add(edit self, take part: Html) { @parts.push(part) }
 
+// A section's heading has a line under it, and then some space.
+const heading_baseline = 12
+const underline_top = heading_baseline + 6
+const heading_height = underline_top + 10
+
 pub fn Sheet.heading(edit self, text: Str) {
-  @add(Font { size: 12.0, color: accent, is_bold: true }.line(margin, @y + 12, text, @width))
-  @add(filled(margin, @y + 18, @width, 1, rule))
-  @y += 28
+  font = Font { size: 12.0, color: accent, is_bold: true }
+  @add(font.line(margin, @y + heading_baseline, text, @width))
+  @add(filled(margin, @y + underline_top, @width, 1, rule))
+  @y += heading_height
 }
 
 pub fn Sheet.svg(self) -> Text {

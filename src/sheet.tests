@@ -81,6 +81,11 @@ test "a title that fits on a line at size 18 or more stays there, as it was type
   expect sheet.y == margin + 76
 }
 
+test "a size counts as 18 just when it's drawn as 18" {
+  edge = smallest_title_font.size - size_rounding
+  expect edge.to_fixed(1) == "17.9" and F64.from_bits(edge.bits() + 1).to_fixed(1) == "18.0"
+}
+
 test "only a word that's too wide for a line is smaller than 18" {
   word = "0".repeat(100)
   expect texts_on(Sheet.new("The {word} Race", "Puzzle 1", 0))
