@@ -9,9 +9,22 @@ import ./wording
 
 const gap = 20
 const paragraph_gap = 4
+const descender_room = 4  // between a paragraph's baselines and the bottoms of its lines
+const number_gap = 8      // between a paragraph and its number
+
 const notes_width = 172
+const notes_side_padding = 10
+const notes_end_padding = 4  // at the panel's top and bottom
+const note_gap = 7           // after each note
+
+// The key's one note is a line by itself, above the steps.
+const key_note_baseline = 10
+const key_note_height = key_note_baseline + 12
+
 const row_height = 24
+const cell_baseline = row_height / 2 + 5  // Half a capital's height below the middle centers it.
 const cell_padding = 10
+
 const clue_font = Font { size: 13.0 }
 const step_font = Font { size: 11.5 }
 const note_font = Font { size: 11.5, color: gray }
@@ -66,8 +79,8 @@ pub fn key(made: Edition) -> Text uses nothing {
   page.y += gap
 
   page.heading("HOW TO WORK IT OUT")
-  page.add(note_font.line(margin, page.y + 10, wording.key_convention, page.width))
-  page.y += 22
+  page.add(note_font.line(margin, page.y + key_note_baseline, wording.key_convention, page.width))
+  page.y += key_note_height
   draw_steps(edit page, made.steps)
   page.svg()
 }
@@ -95,20 +108,22 @@ fn draw_steps(edit page: Sheet, steps: [Text]) {
 
 // Draws a panel that says what the clues' words mean, and returns where it ends.
 fn draw_notes(edit page: Sheet, x: Int) -> Int {
-  room = notes_width - 2 * cell_padding
-  var lines = List<Html>(), y = page.y + 4
+  room = notes_width - 2 * notes_side_padding
+  var lines = List<Html>(), y = page.y + notes_end_padding
   for note in wording.conventions {
     for line in note_font.wrap(note, room) {
-      y += 15
-      lines.push(note_font.line(x + cell_padding, y, line, room))
+      y += line_height(note_font)
+      lines.push(note_font.line(x + notes_side_padding, y, line, room))
     }
 
-    y += 7
+    y += note_gap
   }
 
-  page.add(filled(x, page.y, notes_width, y + 4 - page.y, tint))
+  // The panel goes behind the lines, but its height is only known now.
+  bottom = y + notes_end_padding
+  page.add(filled(x, page.y, notes_width, bottom - page.y, tint))
   page.add(group("notes", lines))
-  y + 4
+  bottom
 }
 
 fn line_height(font: Font) -> Int { (font.size * 1.3).round().to_int() else panic("it's finite") }
@@ -128,10 +143,12 @@ fn draw_numbered(
   (left, room) = (x + indent(font), width - indent(font))
   number_font = Font { ..font, color: accent, is_bold: true, anchor: :end }
   height = line_height(font)
-  var parts: List<Html> = [number_font.line(left - 8, page.y + height - 4, "{number}", left - x)]
+  var parts: List<Html> = [
+    number_font.line(left - number_gap, page.y + height - descender_room, "{number}", left - x),
+  ]
   for line in font.wrap(text, room) {
     page.y += height
-    parts.push(font.line(left, page.y - 4, line, room))
+    parts.push(font.line(left, page.y - descender_room, line, room))
   }
 
   page.add(group(class, parts))
@@ -148,24 +165,30 @@ fn column_widths(categories: Categories) -> List<Int> {
 
 fn table_width(categories: Categories) -> Int { column_widths(categories).sum() }
 
+// The editor's categories share the room that's left over, and the places stay narrow. The last
+// column takes what doesn't divide evenly, so that the table ends at the margin.
+fn stretched_widths(categories: Categories, total: Int) -> List<Int> {
+  var widths = column_widths(categories)
+  spare = total - widths.sum()
+  sharing = widths.size - 1
+  for edit width in widths[1..] { width += spare / sharing }
+  widths[widths.size - 1] += spare % sharing
+  widths
+}
+
 // Draws the finishing table across the page, with a row for each place.
 fn draw_table(edit page: Sheet, categories: Categories, rows: [List<Text>]) {
-  spare = (page.width - table_width(categories)) / (categories.all.size - 1)
+  heading_font = Font { ..cell_font, color: "white", is_bold: true }
   var parts: List<Html> = [filled(margin, page.y, page.width, row_height, ink)], x = margin
-  for column, least in column_widths(categories) {
-    is_place = column == places_category
-    is_last = column == categories.all.size - 1
-    width = if is_last { margin + page.width - x } else if is_place { least } else { least + spare }
-    heading_font = Font { ..cell_font, color: "white", is_bold: true }
-    parts.push(
-      heading_font.line(x + cell_padding, page.y + 17, categories.all[column].heading, width)
-    )
+  for column, width in stretched_widths(categories, page.width) {
+    heading = categories.all[column].heading
+    parts.push(heading_font.line(x + cell_padding, page.y + cell_baseline, heading, width))
     for at, row in rows {
       y = page.y + (at + 1) * row_height
-      if is_place { parts.push(filled(x, y, width, row_height, tint)) }
-      parts.push(outline(x, y, width, row_height, rule, 0.75))
+      if column == places_category { parts.push(filled(x, y, width, row_height, tint)) }
+      parts.push(outline(x, y, width, row_height, rule, thickness: 0.75))
       if not row[column].is_empty() {
-        parts.push(cell_font.line(x + cell_padding, y + 17, row[column], width))
+        parts.push(cell_font.line(x + cell_padding, y + cell_baseline, row[column], width))
       }
     }
 
@@ -173,7 +196,7 @@ fn draw_table(edit page: Sheet, categories: Categories, rows: [List<Text>]) {
   }
 
   height = (rows.size + 1) * row_height
-  parts.push(outline(margin, page.y, page.width, height, ink, 1.5))
+  parts.push(outline(margin, page.y, page.width, height, ink, thickness: 1.5))
   page.add(group("table", parts))
   page.y += height
 }
