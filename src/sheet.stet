@@ -31,8 +31,10 @@ fn char_ems(c: Char) -> F64 {
   }
 }
 
-fn ems(text: Str) -> F64 {
-  var total = 0.0
+// The text's width, added to that of any text before it. Adding a character at a time means that
+// the total rounds alike however the text is split up.
+fn ems(text: Str, before: F64 = 0.0) -> F64 {
+  var total = before
   for c in text.chars { total += char_ems(c) }
   total
 }
@@ -58,13 +60,13 @@ const runner_emoji = "🏃"
 // Widths by character make an emoji such as ❤ too narrow, so the runner is measured in its place.
 // A joined emoji that's wider keeps the room for all its parts, in case the font draws them apart.
 fn Font.measure(self, text: Str) -> F64 {
-  var widened = ""
+  var total = 0.0
   for grapheme in unicode.graphemes(text) {
     is_too_narrow = is_emoji(grapheme) and ems(grapheme) < ems(runner_emoji)
-    widened.add(if is_too_narrow { runner_emoji } else { grapheme })
+    total = ems(if is_too_narrow { runner_emoji } else { grapheme }, before: total)
   }
 
-  ems(widened) * @size * if @is_bold { 1.1 } else { 1.0 }
+  total * @size * if @is_bold { 1.1 } else { 1.0 }
 }
 
 pub fn Font.widest(self, texts: [Text]) -> Int {
