@@ -34,7 +34,8 @@ None.
 ### Clues and keys
 - Besides the spec's three kinds of clue, a few give a pair away, as in "Ann was in red". They're
   commoner in very large puzzles.
-- A clue about order never points to a runner by place.
+- "Somewhere ahead" includes a lead of one place, and "next to" means one place apart. The page says so.
+  A clue about order never points to a runner by place.
 - A sentence that already ends in a full stop gets no second one, even if invisible characters follow it.
   Any other ending gets one, as in "Ann was from Westward Ho!."
 - The key leaves out marks that the result doesn't depend on. A step may cite a tick for a cross in the
